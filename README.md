@@ -1,0 +1,3 @@
+# sessions
+
+Deals pictures and sounds into ordered session sheets for a perception study. SPEC.md has the brief.

@@ -1,0 +1,135 @@
+// Reads the design file that a researcher writes. examples/forest.txt is one.
+import unicode
+import ./study { Item, Positive, Study }
+
+// A mistake in a design. One that's about the whole file has no line.
+pub data Mistake { line: Int? = none, message: Text }
+
+type Section = conditions | pictures | sounds
+type Setting = title | length | streak | seed
+
+// What has been read so far. The last two maps give the line that each name is on.
+type Draft {
+  section: Section? = none,
+  given: List<Setting> = [],
+  title: Text = "Study",
+  length: Positive? = none,
+  streak: Positive? = none,
+  seed: Int = 1,
+  items: List<Item> = [],
+  conditions: List<Text> = [],
+  item_lines: Map<Text, Int> = Map(),
+  condition_lines: Map<Text, Int> = Map(),
+}
+
+pub fn parse(text: Str) -> Study {
+  var draft = Draft {}
+  for index, line in text.trim_prefix("\u{feff}").lines() {
+    draft.read_line(unicode.trim(line), index + 1)
+  }
+
+  draft.finish()
+}
+
+fn Draft.read_line(edit self, text: Str, line: Int) {
+  if text.is_empty() or text.starts_with("#") { return }
+  if text.starts_with("[") and text.ends_with("]") {
+    name = text.trim_prefix("[").trim_suffix("]").trim().lower_ascii()
+    @section = Section.from_name(name)
+      else fail Mistake { line, message: "expected [conditions], [pictures] or [sounds]" }
+    return
+  }
+
+  section = @section else return @read_setting(text, line)
+
+  // Otherwise a misplaced setting would be dealt to volunteers as a picture or a sound.
+  if as_setting(text) is not none {
+    fail Mistake { line, message: "settings go at the top, above the lists" }
+  }
+
+  check_printable(text, line)
+  match section {
+    :conditions => {
+      note_name(edit @condition_lines, text, line)
+      @conditions.push(text)
+    }
+    :pictures | :sounds => {
+      note_name(edit @item_lines, text, line)
+      @items.push(Item { name: text, kind: if section is :pictures { :picture } else { :sound } })
+    }
+  }
+}
+
+// Splits a line such as "length: 12".
+fn as_setting(text: Str) -> (Setting, Str)? {
+  (name, value) = text.cut(':')
+  (try Setting.from_name(unicode.trim(name).lower_ascii()), unicode.trim(try value))
+}
+
+fn Draft.read_setting(edit self, text: Str, line: Int) {
+  (setting, value) = as_setting(text) else fail Mistake {
+    line,
+    message: "expected title:, length:, streak:, seed:, or a heading such as [pictures]",
+  }
+
+  if @given.has(setting) {
+    fail Mistake { line, message: "{setting.name} is given twice" }
+  }
+
+  @given.push(setting)
+  match setting {
+    :title => {
+      check_printable(value, line)
+      @title = value
+    }
+    :length => @length = read_positive(setting, value, line)
+    :streak => @streak = read_positive(setting, value, line)
+    :seed => @seed = value.to_int()
+      else fail Mistake { line, message: "seed has to be a whole number" }
+  }
+}
+
+fn read_positive(setting: Setting, value: Str, line: Int) -> Positive {
+  if value.to_int() is some(number) and number >= 1 { return number }
+  fail Mistake { line, message: "{setting.name} has to be a whole number, 1 or more" }
+}
+
+fn check_printable(text: Str, line: Int) {
+  if text.char_list().any(char => char.is_unsafe_to_print()) {
+    fail Mistake { line, message: "there's a tab or another control character in this line" }
+  }
+}
+
+// Refuses a name that was already listed, even in other capitals or with its accents typed another
+// way, since a volunteer could then meet that item twice.
+fn note_name(edit lines: Map<Text, Int>, name: Str, line: Int) {
+  key = unicode.name_key(name)
+  if lines.get(key) is some(first) {
+    fail Mistake { line, message: "{name} is already listed on line {first}" }
+  }
+
+  lines[key] = line
+}
+
+fn Draft.finish(self) -> Study {
+  length = @length
+    else fail Mistake { message: "say how many trials a session has, as in length: 12" }
+  streak = @streak
+    else fail Mistake { message: "say how often a condition may come in a row, as in streak: 2" }
+  if @conditions.is_empty() {
+    fail Mistake { message: "nothing is listed under [conditions]" }
+  }
+
+  if length > @items.size {
+    fail Mistake {
+      message: "a session of {length.with_noun("trial", "trials")} needs as many different items, "
+        + "but [pictures] and [sounds] list {@items.size}",
+    }
+  }
+
+  if @conditions.size == 1 and streak < length {
+    fail Mistake { message: "with only one condition, streak has to be at least the length" }
+  }
+
+  Study { title: @title, items: @items, conditions: @conditions, length, streak, seed: @seed }
+}

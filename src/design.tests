@@ -1,0 +1,58 @@
+const small = "length: 2\nstreak: 1\n[conditions]\nquiet\nrain\n[pictures]\naçaí\n[sounds]\nfrog\n"
+
+fn mistake_in(text: Str) -> Text {
+  _ = parse(text) catch mistake { return "{mistake.line else 0}: {mistake.message}" }
+  "no mistake"
+}
+
+test "reads a design" {
+  expect parse("title: Rio: Negro\nseed: -4\n" + small) == Study {
+    title: "Rio: Negro",
+    items: [Item { name: "açaí", kind: :picture }, Item { name: "frog", kind: :sound }],
+    conditions: ["quiet", "rain"],
+    length: 2,
+    streak: 1,
+    seed: -4,
+  }
+}
+
+test "comments, spaces, capitals and Windows line endings make no difference" {
+  loose = small.replace("[sounds]", "[ Sounds ]").replace("length:", "Length :")
+  expect parse("\u{feff}# note\n" + loose.replace("\n", " \r\n\r\n\t")) == parse(small)
+}
+
+test "an item that's listed twice is refused, however it's typed" {
+  name = each("açaí", "AÇAÍ", "ac\u{327}ai\u{301}")
+  expect mistake_in(small + name) == "10: {name} is already listed on line 7"
+}
+
+test "a mistake on a line is reported with its number" {
+  expect mistake_in(small.replace("rain", "Quiet")) == "5: Quiet is already listed on line 4"
+  expect mistake_in(small + "seed: 3") == "10: settings go at the top, above the lists"
+  expect mistake_in(small + "[videos]") == "10: expected [conditions], [pictures] or [sounds]"
+  expect mistake_in(small + "a\tb") == "10: there's a tab or another control character in this line"
+  expect mistake_in("streak: 3\n" + small) == "3: streak is given twice"
+  expect mistake_in("seed: x") == "1: seed has to be a whole number"
+  expect mistake_in("length: {each("0", "-1", "", "2.5", "99999999999999999999")}")
+    == "1: length has to be a whole number, 1 or more"
+  expect mistake_in("lenght: 2")
+    == "1: expected title:, length:, streak:, seed:, or a heading such as [pictures]"
+}
+
+test "a design that's unfinished or can't be met is refused" {
+  expect mistake_in("") == "0: say how many trials a session has, as in length: 12"
+  expect mistake_in("length: 1")
+    == "0: say how often a condition may come in a row, as in streak: 2"
+  expect mistake_in("length: 1\nstreak: 1") == "0: nothing is listed under [conditions]"
+  expect mistake_in(small.replace("length: 2", "length: 3"))
+    == "0: a session of 3 trials needs as many different items, but [pictures] and [sounds] list 2"
+  expect mistake_in(small.replace("rain\n", ""))
+    == "0: with only one condition, streak has to be at least the length"
+}
+
+test "a damaged design is read or refused, without a panic" (position: u16, new_byte: u8?) {
+  var bytes = copy small.bytes
+  at = Int(position) % bytes.size
+  if new_byte is some(byte) { bytes[at] = byte } else { bytes.truncate(at) }
+  _ = mistake_in(bytes.utf8_lossy())
+}

@@ -22,9 +22,16 @@ test "check describes a design" with scenarios {
   with_tool(() => {
     expect output_of("check forest.txt") == """
       Animals of the forest: 6 pictures and 6 sounds in 3 conditions.
-      A session has 12 trials, with at most 2 in a row in one condition.
+      A session has 12 trials, and the longest streak is 2.
+      A block is 3 sheets, and has every item in every condition 1 time.
 
       """
+    write_file("odd.txt", forest.replace("length: 12", "length: 11"))
+    expect output_of("check odd.txt").lines()[2..] == [
+      "A block is 36 sheets, and has every item in every condition 11 times.",
+      "With length: 10, a block would be only 18 sheets.",
+      "With length: 12, a block would be only 3 sheets.",
+    ]
   })
 }
 

@@ -12,3 +12,6 @@ pub data Study {
   streak: Positive,  // the most trials in a row that may have the same condition
   seed: Int,
 } where length <= items.size, conditions.size >= 1, conditions.size >= 2 or streak >= length
+
+// One item in one condition, by their places in the study's lists.
+pub data Trial { item: Size, condition: Size }

@@ -1,3 +1,5 @@
+import ./samples { spread }
+
 fn each_small_shape(check: fn(Shape)) {
   for items in 1..=18 {
     for conditions in 1..=6 {
@@ -5,8 +7,6 @@ fn each_small_shape(check: fn(Shape)) {
     }
   }
 }
-
-fn spread(counts: [Int]) -> Int { (counts.max() else 0) - (counts.min() else 0) }
 
 test "a form has no item twice, and shares its trials evenly among the conditions" {
   each_small_shape(shape => {

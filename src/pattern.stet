@@ -54,6 +54,10 @@ pub fn Patterns.shifted(self, pattern: [Size]) -> List<Size> {
 // Returns a pattern to begin a round, by reordering one that's within the streak already.
 pub fn Patterns.fresh(self, take start: List<Size>, edit rng: random.Rng) -> List<Size> {
   var pattern = start
+
+  // No swap can change two conditions that have to take turns, but this can.
+  if rng.below(2) == 0 { pattern.reverse() }
+
   tries = swaps_per_trial * pattern.size
   for _ in 0..tries {
     _ = @try_swap(edit pattern, rng.below(pattern.size), rng.below(pattern.size))

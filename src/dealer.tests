@@ -1,0 +1,62 @@
+import ./samples { sample, spread }
+
+fn dealt(study: Study, count: Int) -> List<List<Trial>> {
+  var dealer = Dealer.new(study), sheets = List<List<Trial>>()
+  for _ in 0..count { sheets.push(dealer.deal()) }
+  sheets
+}
+
+// Every position that an item had on these sheets.
+fn positions_of(item: Int, sheets: [List<Trial>]) -> List<Int> {
+  sheets.filter_map(trials => trials.find_where(trial => trial.item == item)).map(at => Int(at))
+}
+
+test "each sheet is its form in some order" {
+  study = sample(12, each(2, 3, 4, 6), each(1, 5, 8, 10, 12))
+  shape = Shape.of(study)
+  for at, trials in dealt(study, 2 * shape.block_size()) {
+    expect trials.sorted_by(trial => trial.item)
+      == shape.trials(at % shape.block_size()).sorted_by(trial => trial.item)
+  }
+}
+
+test "a dealer that's told the earlier sheets carries on with the same ones" {
+  study = sample(10, 3, 7)
+  sheets = dealt(study, 8)
+  var dealer = Dealer.new(study)
+  stop = each(0..8)
+  for trials in sheets[..stop] { dealer.record(trials) }
+  expect dealer.deal() == sheets[stop]
+}
+
+test "another seed gives other orders" {
+  expect dealt(sample(12, 3, 12, seed: 1), 3) != dealt(sample(12, 3, 12, seed: 2), 3)
+}
+
+// Plain shuffles would leave the mean positions about 30% of a session apart.
+test "after 12 sheets, the items' mean positions are within a tenth of a session" {
+  (items, conditions, streak) = each((12, 3, 2), (24, 2, 3), (40, 4, 2), (24, 2, 1), (4, 4, 1))
+  sheets = dealt(sample(items, conditions, items, streak, seed: each(1..=5)), 12)
+  expect spread(List.filled_by(items, item => positions_of(item, sheets).sum())) * 10 <= 12 * items
+}
+
+test "an item doesn't keep its place when the conditions have to take turns" {
+  items = each(2, 4, 8)
+  sheets = dealt(sample(items, 2, items, streak: 1, seed: each(1..=5)), 48)
+  for item in 0..items { expect Set.of(positions_of(item, sheets)).size == items }
+}
+
+test "after whole rounds, each condition has followed each other about equally often" {
+  (items, conditions, length) = each((12, 3, 12), (30, 4, 20), (25, 5, 12), (24, 2, 9))
+  study = sample(items, conditions, length, streak: each(1..=3), seed: each(1..=3))
+  var follows = Map<(Size, Size), Int>()
+  for trials in dealt(study, 4 * conditions) {
+    for at in 1..length {
+      step = (trials[at - 1].condition, trials[at].condition)
+      if step.0 != step.1 { follows.increment(step) }
+    }
+  }
+
+  expect follows.size == conditions * (conditions - 1)
+  expect spread(follows.values()) <= 1
+}

@@ -1,0 +1,32 @@
+// Puts a study's items in the order that forms are cut from. A form is a stretch of neighboring
+// items, so left as they were listed, one volunteer could get only pictures and the next only
+// sounds.
+import random
+import ./study { Item, Study }
+
+// Simply taking turns wouldn't do, since the conditions take turns too: with two of them, every
+// picture would be in one and every sound in the other. So the items are laid out in rows, with a
+// column for each condition. Each row gets its share of the sounds, and the columns take turns.
+pub fn mixed(study: Study) -> Study {
+  var rng = random.new(study.seed)
+  var pictures = study.items.filter(item => item.kind is :picture)
+  var sounds = study.items.filter(item => item.kind is :sound)
+  rng.shuffle(edit pictures)
+  rng.shuffle(edit sounds)
+
+  total = study.items.size
+  columns = study.conditions.size
+  sound_count = sounds.size
+  var items = List<Item>()
+  while items.size < total {
+    width = min(columns, total - items.size)
+    sounds_before = sound_count - sounds.size
+    share = sound_count * (items.size + width) / total - sounds_before
+    for column in 0..width {
+      edit pile = if (column - sounds_before).floor_mod(width) < share { sounds } else { pictures }
+      items.push(pile.pop() else panic("the shares add up to the piles"))
+    }
+  }
+
+  Study { ..study, items }
+}

@@ -1,0 +1,40 @@
+import ./forms { Shape }
+import ./samples { sample }
+
+test "mixing keeps every item, whatever the share of sounds" {
+  for total in 1..=14 {
+    for sounds in 0..=total {
+      for conditions in 1..=5 {
+        var study = sample(total, conditions, 1)
+        for at in 0..total {
+          study.items[at].kind = if at < sounds { :sound } else { :picture }
+        }
+
+        expect mixed(study).items.sorted_by(item => item.name[..])
+          == study.items.sorted_by(item => item.name[..])
+      }
+    }
+  }
+}
+
+test "where the numbers allow, every condition on a sheet is half pictures and half sounds" {
+  (items, conditions, length) = each((12, 3, 12), (24, 2, 12), (24, 3, 12), (48, 4, 16))
+  study = mixed(sample(items, conditions, length))
+  shape = Shape.of(study)
+  for form in 0..shape.block_size() {
+    sounds = shape.trials(form).filter(trial => study.items[trial.item].kind is :sound)
+    for condition in 0..conditions {
+      expect sounds.count(trial => trial.condition == condition) * 2 == length / conditions
+    }
+  }
+}
+
+test "with awkward numbers, every condition on a sheet still has both kinds" {
+  (items, conditions, length) = each((25, 3, 13), (30, 4, 20), (31, 2, 10), (50, 3, 20))
+  study = mixed(sample(items, conditions, length))
+  shape = Shape.of(study)
+  for form in 0..shape.block_size() {
+    kinds = shape.trials(form).map(trial => (trial.condition, study.items[trial.item].kind))
+    expect Set.of(kinds).size == 2 * conditions
+  }
+}

@@ -1,0 +1,77 @@
+// A study with every sheet that has been dealt for it. Sheets are numbered from 1 as they're added.
+// None is ever removed or rewritten, since it may be on paper, or have been run but not yet marked.
+import ./forms { Shape }
+import ./study { Positive, Study, Trial }
+
+pub type Outcome = waiting | done | spoiled
+
+pub data Sheet {
+  form: Size,
+  // the first sheet with these trials, if this one replaces a spoiled one
+  copy_of: Positive? = none,
+  outcome: Outcome = :waiting,
+  trials: List<Trial>,
+}
+
+pub type Book { pub readonly study: Study, pub readonly sheets: List<Sheet> }
+
+// A saved sheet isn't one that this program could have dealt.
+pub data DamagedSheet { number: Int }
+
+pub fn Book.new(take study: Study) -> Book { Book { study, sheets: [] } }
+
+// Puts a saved book together again, checking each sheet.
+pub fn Book.restore(take study: Study, take sheets: List<Sheet>) -> Book {
+  block_size = Shape.of(study).block_size()
+  var book = Book.new(study), originals = 0
+  for sheet in take sheets {
+    is_in_sequence = if sheet.copy_of is some(number) {
+      book.is_copy(sheet, number)
+    } else {
+      originals += 1
+      sheet.form == (originals - 1) % block_size
+    }
+
+    if not is_in_sequence or not follows_rules(book.study, sheet) {
+      fail DamagedSheet { number: book.sheets.size + 1 }
+    }
+
+    _ = book.add(sheet)
+  }
+
+  book
+}
+
+fn Book.is_copy(self, sheet: Sheet, number: Positive) -> Bool {
+  original = @sheets.get(number - 1) else return false
+  original.copy_of is none and original.form == sheet.form and original.trials == sheet.trials
+}
+
+// Returns the new sheet's number.
+pub fn Book.add(edit self, take sheet: Sheet) -> Positive {
+  if not follows_rules(@study, sheet) { panic("a sheet was dealt that breaks the study's rules") }
+  @sheets.push(sheet)
+  @sheets.size
+}
+
+// Whether a sheet has just the trials of its form, in an order that keeps the streak.
+fn follows_rules(study: Study, sheet: Sheet) -> Bool {
+  shape = Shape.of(study)
+  sheet.form < shape.block_size()
+    and is_reordering(sheet.trials, shape.trials(sheet.form))
+    and keeps_streak(sheet.trials, study.streak)
+}
+
+fn is_reordering(a: [Trial], b: [Trial]) -> Bool {
+  a.sorted_by(trial => trial.item) == b.sorted_by(trial => trial.item)
+}
+
+fn keeps_streak(trials: [Trial], streak: Positive) -> Bool {
+  var run_start = 0
+  for at, trial in trials {
+    if trial.condition != trials[run_start].condition { run_start = at }
+    if at - run_start >= streak { return false }
+  }
+
+  true
+}

@@ -1,0 +1,41 @@
+import ./samples { sample }
+
+// With four items in two conditions, form 0 has the even items in condition 0.
+fn first_form(items: [Size]) -> Sheet {
+  Sheet { form: 0, trials: items.map(item => Trial { item, condition: item % 2 }) }
+}
+
+fn restores(sheets: [Sheet], streak: Int = 1) -> Bool {
+  _ = Book.restore(sample(4, 2, 4, streak), sheets) catch _ { return false }
+  true
+}
+
+test "a sheet may have its form in any order that keeps the streak" {
+  expect restores([first_form([3, 0, 1, 2])])
+  expect restores([first_form([0, 2, 1, 3])], streak: 2)
+  expect not restores([first_form([0, 2, 1, 3])])
+  expect not restores([first_form([0, 1, 3, 2])])
+}
+
+test "a sheet with an item that's repeated, missing, unknown or in the wrong condition is refused" {
+  expect not restores([first_form([0, 1, 0, 3])])
+  expect not restores([first_form([0, 1, 2])])
+  expect not restores([first_form([])])
+  expect not restores([first_form([0, 1, 2, 5])])
+
+  var swapped = first_form([0, 1, 2, 3])
+  for edit trial in swapped.trials {
+    trial.condition = if trial.condition == 0 { 1 } else { 0 }
+  }
+
+  expect not restores([swapped])
+}
+
+test "originals come in the order of their forms, and a copy matches an earlier original" {
+  sheet = first_form([0, 1, 2, 3])
+  expect restores([sheet, Sheet { ..sheet, copy_of: 1 }])
+  expect Book.restore(sample(4, 2, 4), [sheet, sheet]) fails DamagedSheet { number: 2 }
+  expect not restores([sheet, Sheet { ..sheet, copy_of: 2 }])
+  expect not restores([sheet, Sheet { ..sheet, copy_of: 1 }, Sheet { ..sheet, copy_of: 2 }])
+  expect not restores([sheet, Sheet { ..first_form([2, 1, 0, 3]), copy_of: 1 }])
+}

@@ -1,0 +1,20 @@
+// The form that a book is saved in, which is JSON.
+import json { Json }
+import ./book { Book, Sheet }
+import ./study { Study }
+
+data SavedBook { study: Study, sheets: List<Sheet> }
+SavedBook is Json { is_saved = true }
+
+pub data Unreadable { reason: Text }
+
+pub fn encode(book: Book) -> Text {
+  json.encode(SavedBook { study: book.study, sheets: book.sheets }) + "\n"
+}
+
+pub fn decode(bytes: [u8]) -> Book {
+  saved = json.decode_saved<SavedBook>(bytes) catch e { fail Unreadable { reason: "{e}" } }
+  Book.restore(saved.study, saved.sheets) catch damaged {
+    fail Unreadable { reason: "sheet {damaged.number} has been altered" }
+  }
+}

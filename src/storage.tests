@@ -1,0 +1,31 @@
+import ./dealer { Dealer }
+import ./samples { sample }
+
+fn small_book() -> Book {
+  var book = Book.new(sample(4, 2, 3)), dealer = Dealer.new(book.study)
+  for form in 0..3 {
+    _ = book.add(Sheet { form, outcome: :done, trials: dealer.deal() })
+  }
+
+  _ = book.add(Sheet { ..book.sheets[0], copy_of: 1 })
+  book
+}
+
+test "a book reads back as it was" {
+  book = small_book()
+  restored = decode(encode(book))
+  expect restored.study == book.study and restored.sheets == book.sheets
+}
+
+test "a trial that was edited by hand is noticed" {
+  expect decode(encode(small_book()).replace(`"item":3`, `"item":2`)) fails Unreadable {
+    reason: "sheet 2 has been altered",
+  }
+}
+
+test "a damaged book is read or refused, without a panic" (position: u16, new_byte: u8?) {
+  var bytes = encode(small_book()).into_bytes()
+  at = Int(position) % bytes.size
+  if new_byte is some(byte) { bytes[at] = byte } else { bytes.truncate(at) }
+  _ = decode(bytes) catch _ { return }
+}

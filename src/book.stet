@@ -54,6 +54,21 @@ pub fn Book.add(edit self, take sheet: Sheet) -> Positive {
   @sheets.size
 }
 
+pub fn Book.mark(edit self, number: Positive, outcome: Outcome) {
+  require number <= @sheets.size
+
+  @sheets[number - 1].outcome = outcome
+}
+
+pub fn Book.numbers_with(self, outcome: Outcome) -> List<Positive> {
+  var numbers = List<Positive>()
+  for at, sheet in @sheets {
+    if sheet.outcome == outcome { numbers.push(at + 1) }
+  }
+
+  numbers
+}
+
 // Whether a sheet has just the trials of its form, in an order that keeps the streak.
 fn follows_rules(study: Study, sheet: Sheet) -> Bool {
   shape = Shape.of(study)

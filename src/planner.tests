@@ -1,0 +1,140 @@
+import ./book { Outcome }
+import ./samples { sample, spread }
+import ./study { Trial }
+
+// Its blocks have four sheets.
+fn planned(count: Positive) -> Book {
+  var book = Book.new(sample(8, 4, 8))
+  plan(edit book, count)
+  book
+}
+
+fn mark_all(edit book: Book, numbers: [Positive], outcome: Outcome) {
+  for number in numbers { book.mark(number, outcome) }
+}
+
+test "sheets are run in the order of their numbers, and planning again only tops them up" {
+  var book = planned(3)
+  expect run_order(book) == [1, 2, 3]
+  plan(edit book, 2)
+  expect book.sheets == planned(3).sheets
+  mark_all(edit book, [1, 2], :done)
+  plan(edit book, 5)
+  expect run_order(book) == [3, 4, 5, 6, 7]
+  expect book.sheets.map(sheet => sheet.trials) == planned(7).sheets.map(sheet => sheet.trials)
+}
+
+test "a spoiled sheet is copied under a new number and goes first, as often as it takes" {
+  var book = planned(8)
+  mark_all(edit book, [1, 3], :done)
+  book.mark(2, :spoiled)
+  expect run_order(book).is_empty()
+  plan(edit book, sessions_to_finish(book))
+  expect run_order(book) == [9, 4, 5, 6, 7, 8]
+  book.mark(9, :spoiled)
+  plan(edit book, 1)
+  expect run_order(book) == [10, 4, 5, 6, 7, 8]
+  expect book.sheets[9] == Sheet { form: 1, copy_of: 2, trials: book.sheets[1].trials }
+}
+
+test "when two teams have shared out the sheets, the forms that neither reached go first" {
+  var book = planned(16)
+  mark_all(edit book, [1, 2, 3, 4, 5, 9, 10, 11], :done)
+  expect run_order(book) == [8, 6, 7, 12, 13, 14, 15, 16]
+}
+
+test "if a spoiled sheet turns out to be good after its copy was run, the others catch up" {
+  var book = planned(4)
+  book.mark(1, :spoiled)
+  plan(edit book, 4)
+  mark_all(edit book, [1, 2, 3, 4, 5], :done)
+  expect sessions_to_finish(book) == 3
+  plan(edit book, 3)
+  expect run_order(book) == [7, 8, 9, 6]
+}
+
+// The rest check the rules in NOTES.md on whole studies, from the trials alone.
+
+type Small = Int where 0 <= it <= 11
+type Event = plan(Small) | run_next | spoil_next | mark(Small, Outcome)
+
+fn small_book(items: Small, conditions: Small, length: Small, streak: Small) -> Book {
+  Book.new(sample(items + 1, 2 + conditions % 4, 1 + length % (items + 1), 1 + streak % 3))
+}
+
+fn run_next(edit book: Book, outcome: Outcome) {
+  plan(edit book, 1)
+  book.mark(run_order(book)[0], outcome)
+}
+
+fn done_trials(book: Book) -> List<Trial> {
+  book.sheets.filter(sheet => sheet.outcome is :done).flat_map(sheet => sheet.trials)
+}
+
+fn pair_counts(book: Book) -> List<Int> {
+  conditions = book.study.conditions.size
+  var counts = List.filled(book.study.items.size * conditions, 0)
+  for trial in done_trials(book) { counts[trial.item * conditions + trial.condition] += 1 }
+  counts
+}
+
+test "whatever happens, sheets keep the rules and stay as dealt, and the plan ends in balance" (
+  items: Small,
+  conditions: Small,
+  length: Small,
+  streak: Small,
+  events: List<Event>,
+) {
+  var book = small_book(items, conditions, length, streak)
+  for event in events {
+    before = copy book.sheets
+    match event {
+      :plan(count) => {
+        plan(edit book, count + 1)
+        expect book.sheets[..before.size] == before
+        expect run_order(book).size > count
+      }
+      :run_next => run_next(edit book, :done)
+      :spoil_next => run_next(edit book, :spoiled)
+      :mark(at, outcome) => if at < book.sheets.size { book.mark(at + 1, outcome) }
+    }
+
+    for at, sheet in before { expect book.sheets[at].trials == sheet.trials }
+  }
+
+  count = sessions_to_finish(book)
+  plan(edit book, count)
+  mark_all(edit book, run_order(book)[..count], :done)
+  expect spread(pair_counts(book)) == 0
+  expect unreplaced(book).is_empty()
+  expect Book.restore(book.study, book.sheets).sheets == book.sheets
+  for sheet in book.sheets {
+    expect Set.of(sheet.trials.map(trial => trial.item)).size == book.study.length
+    expect sheet.trials
+      .chunks_by(trial => trial.condition)
+      .all(run => run.size <= book.study.streak)
+  }
+}
+
+test "however few come and whichever are spoiled, following the plan keeps counts within one" (
+  items: Small,
+  conditions: Small,
+  length: Small,
+  spoils: List<Bool>,
+) {
+  var book = small_book(items, conditions, length, 1)
+  for is_spoiled in spoils {
+    run_next(edit book, if is_spoiled { :spoiled } else { :done })
+    expect spread(pair_counts(book)) <= 1
+
+    done = book.sheets.filter(sheet => sheet.outcome is :done)
+    for at in 0..book.study.length {
+      expect spread(
+        List.filled_by(
+          book.study.conditions.size,
+          condition => done.count(sheet => sheet.trials[at].condition == condition),
+        )
+      ) <= 1
+    }
+  }
+}

@@ -2,13 +2,22 @@
 import cli
 import io
 import system
+import ./book { Book }
 import ./design
+import ./mix
+import ./numbers
+import ./paper
+import ./planner
 import ./report
-import ./study { Study }
+import ./storage
+import ./study { Positive, Study }
 
 // Deals pictures and sounds into balanced session sheets for a perception study.
 type Command =
   | check(design: cli.File)  // read a design, and say what it comes to
+  | start(book: cli.File, design: cli.File)  // begin a new book of sheets for a design
+  | plan(book: cli.File, count: Positive?)  // get COUNT sheets ready, or enough to end in balance
+  | print(book: cli.File, sheets: List<Text>)  // print these sheets, or the ones to run next
 
 Command is cli.Cli
 
@@ -22,10 +31,69 @@ fn read_design(file: cli.File) -> Study {
   }
 }
 
+fn decode_book(file: cli.File, bytes: [u8]) -> Book {
+  storage.decode(bytes) catch unreadable {
+    fail Refusal { message: "{file.text()} isn't a book, or is damaged: {unreadable.reason}" }
+  }
+}
+
+fn read_book(file: cli.File) -> Book { decode_book(file, io.read(file.path())) }
+
+// Every command that changes a book goes through here, so that it's saved whole or not at all, and
+// other runs wait their turn. Returns what `change` has to say.
+fn change_book(file: cli.File, change: pure fn(edit Book) -> Text fails Refusal) -> Text {
+  var output = ""
+  io.update(file.path(), contents => {
+    var book = decode_book(file, contents else fail io.error(file.path(), :missing))
+    output = change(edit book)
+    storage.encode(book).into_bytes()
+  })
+
+  output
+}
+
+fn sheet_numbers(book: Book, words: [Text]) -> List<Positive> {
+  numbers.parse(words, book.sheets.size) catch problem {
+    fail Refusal {
+      message: match problem {
+        :not_a_number(word) => "expected a sheet's number or a range such as 3-6, not \"{word}\""
+        :no_such_sheet(number) => "there's no sheet {number}: the book has {book.sheets.size}"
+      },
+    }
+  }
+}
+
+fn start(file: cli.File, design_file: cli.File) -> Text {
+  book = Book.new(mix.mixed(read_design(design_file)))
+  io.save_new(file.path(), storage.encode(book)) catch io.Error { reason: :exists, .. } {
+    fail Refusal { message: "{file.text()} already exists, and a new book needs a new name" }
+  }
+
+  report.summary(book.study) + report.what_next(book)
+}
+
+fn plan(edit book: Book, count: Positive?) -> Text {
+  had = book.sheets.size
+  planner.plan(edit book, count else planner.sessions_to_finish(book))
+  report.added(book, had)
+}
+
+fn print(book: Book, words: [Text]) -> Text {
+  chosen = if words.is_empty() { planner.run_order(book) } else { sheet_numbers(book, words) }
+  if chosen.is_empty() {
+    fail Refusal { message: "no sheet is ready to run next, so plan first" }
+  }
+
+  paper.sheets(book, chosen)
+}
+
 // Returns what to print.
 fn run(command: Command) -> Text {
   match command {
     :check(file) => report.summary(read_design(file))
+    :start(file, design_file) => start(file, design_file)
+    :plan(file, count) => change_book(file, (edit book) => plan(edit book, count))
+    :print(file, words) => print(read_book(file), words)
   }
 }
 

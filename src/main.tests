@@ -1,5 +1,5 @@
 // These tests run the real main on a simulated machine.
-import server/scenarios { CommandResult, run_command, write_file }
+import server/scenarios { CommandResult, check_all_or_nothing, read_file, run_command, write_file }
 
 const forest: [u8] = embed "../examples/forest.txt"
 
@@ -42,4 +42,72 @@ test "check says where a design is wrong" with scenarios {
     expect run_command("check gone.txt") == refused("\"gone.txt\": no such file or folder")
     expect run_command("check").exit_code == 2
   })
+}
+
+// Starts the book b, with six sheets waiting.
+fn with_book(scene: fn()) {
+  with_tool(() => {
+    _ = output_of("start b forest.txt")
+    _ = output_of("plan b 6")
+    scene()
+  })
+}
+
+fn headings(printed: Str) -> List<Text> {
+  printed.lines().filter(line => line.starts_with("Sheet ")).map(line => "{line}")
+}
+
+test "plan deals a block, or as many sheets as it's asked for" with scenarios {
+  with_tool(() => {
+    expect output_of("start b forest.txt").ends_with("before the next session.\n")
+    expect run_command("print b") == refused("no sheet is ready to run next, so plan first")
+    expect output_of("plan b") == "New: 1-3.\nRun next, in this order: 1-3.\n"
+    expect output_of("plan b") == "No new sheets are needed.\nRun next, in this order: 1-3.\n"
+    expect output_of("plan b 5") == "New: 4-5.\nRun next, in this order: 1-5.\n"
+    expect run_command("plan b 0").exit_code == 2
+  })
+}
+
+test "print lays out a sheet" with scenarios {
+  with_tool(() => {
+    write_file("tiny.txt", "length: 1\nstreak: 1\n[conditions]\nquiet\n[sounds]\nmãe\n")
+    _ = output_of("start b tiny.txt")
+    _ = output_of("plan b")
+    expect output_of("print b") == """
+      Study
+      Sheet 1
+      For one volunteer who hasn't taken part before. Go from top to bottom.
+
+      Volunteer: ______________  Date: ____________  [ ] done  [ ] spoiled
+
+      #  Kind   Item  Condition  Response
+      1  sound  mãe   quiet      ____________________
+
+      """
+  })
+}
+
+test "print takes sheets by number, each on its own page" with scenarios {
+  with_book(() => {
+    expect headings(output_of("print b 5 1-2")) == ["Sheet 5", "Sheet 1", "Sheet 2"]
+    expect output_of("print b").count("\u{c}") == 5
+    expect run_command("print b 7") == refused("there's no sheet 7: the book has 6")
+    expect run_command("print b x")
+      == refused("expected a sheet's number or a range such as 3-6, not \"x\"")
+  })
+}
+
+test "no command overwrites a book or a file that it can't read" with scenarios {
+  with_book(() => {
+    before = (read_file("b"), read_file("forest.txt"))
+    expect run_command("start b forest.txt")
+      == refused("b already exists, and a new book needs a new name")
+    expect run_command("plan forest.txt").stderr.contains("forest.txt isn't a book, or is damaged")
+    expect run_command("plan gone") == refused("\"gone\": no such file or folder")
+    expect (read_file("b"), read_file("forest.txt")) == before and read_file("gone") is none
+  })
+}
+
+test "a plan is saved whole or not at all, whatever fails" with scenarios {
+  with_book(() => check_all_or_nothing("plan b 7", reads: ["print b"]))
 }

@@ -1,6 +1,9 @@
 // Words what the researcher reads in the terminal.
+import ./book { Book }
 import ./forms { Shape }
-import ./study { Study }
+import ./numbers
+import ./planner
+import ./study { Positive, Study }
 
 fn counted(count: Int, noun: Str) -> Text { count.with_noun(noun, "{noun}s") }
 
@@ -20,4 +23,24 @@ pub fn summary(study: Study) -> Text {
     "A session has {counted(study.length, "trial")}, and the longest streak is {study.streak}.",
     "A block is {block}, and has every item in every condition {times}.",
   ]) + lines(tips)
+}
+
+// Says which sheets a plan added, given how many there were before it.
+pub fn added(book: Book, had: Size) -> Text {
+  var texts = List<Text>(), new = List<Positive>()
+  for at in had..book.sheets.size {
+    new.push(at + 1)
+    if book.sheets[at].copy_of is some(original) {
+      texts.push("Sheet {at + 1} takes the place of sheet {original}.")
+    }
+  }
+
+  headline = if new.is_empty() { "No new sheets are needed." } else { "New: {numbers.text(new)}." }
+  lines([headline]) + lines(texts) + what_next(book)
+}
+
+pub fn what_next(book: Book) -> Text {
+  order = planner.run_order(book)
+  if order.is_empty() { return "Run `sessions plan` before the next session.\n" }
+  "Run next, in this order: {numbers.text(order)}.\n"
 }

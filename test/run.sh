@@ -4,3 +4,6 @@ set -eu
 
 printf 'length: 4\nstreak: 1\n[conditions]\nquiet\nrain\n[pictures]\na\nb\n[sounds]\nc\nd\n' > design.txt
 "$PROGRAM" check design.txt | grep -qF '2 pictures and 2 sounds in 2 conditions'
+"$PROGRAM" start book.json design.txt > /dev/null
+"$PROGRAM" plan book.json 4 | grep -qF 'Run next, in this order: 1-4.'
+[ "$("$PROGRAM" print book.json | grep -c '^Sheet ')" = 4 ]

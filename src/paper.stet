@@ -1,0 +1,35 @@
+// Lays out sheets to print and take to the field.
+import unicode
+import ./book { Book }
+import ./study { Positive }
+
+// A form feed starts each sheet on a new page.
+pub fn sheets(book: Book, numbers: [Positive]) -> Text {
+  numbers.map(number => page(book, number)).join("\u{c}\n")
+}
+
+fn page(book: Book, number: Positive) -> Text {
+  sheet = book.sheets[number - 1]
+  replaces = if sheet.copy_of is some(original) { ", in place of sheet {original}" } else { "" }
+  advice = match sheet.outcome {
+    :waiting => "For one volunteer who hasn't taken part before. Go from top to bottom."
+    :done | :spoiled => "This sheet is already {sheet.outcome.name}. Don't run it again."
+  }
+
+  var rows: List<List<Text>> = [["#", "Kind", "Item", "Condition", "Response"]]
+  for at, trial in sheet.trials {
+    item = book.study.items[trial.item]
+    condition = book.study.conditions[trial.condition]
+    rows.push(["{at + 1}", item.kind.name, item.name, condition, "____________________"])
+  }
+
+  """
+    {book.study.title}
+    Sheet {number}{replaces}
+    {advice}
+
+    Volunteer: ______________  Date: ____________  [ ] done  [ ] spoiled
+
+    {unicode.format_table(rows, [:right])}
+    """
+}

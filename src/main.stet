@@ -2,7 +2,7 @@
 import cli
 import io
 import system
-import ./book { Book }
+import ./book { Book, Outcome }
 import ./design
 import ./mix
 import ./numbers
@@ -18,6 +18,11 @@ type Command =
   | start(book: cli.File, design: cli.File)  // begin a new book of sheets for a design
   | plan(book: cli.File, count: Positive?)  // get COUNT sheets ready, or enough to end in balance
   | print(book: cli.File, sheets: List<Text>)  // print these sheets, or the ones to run next
+  | done(book: cli.File, sheets: Words)  // mark sheets as completed, as in: 1-3 5
+  | spoiled(book: cli.File, sheets: Words)  // mark sheets whose sessions can't be used
+  | unmark(book: cli.File, sheets: Words)  // take back a mark that was made by mistake
+
+type Words = List<Text> where it.size > 0
 
 Command is cli.Cli
 
@@ -78,6 +83,23 @@ fn plan(edit book: Book, count: Positive?) -> Text {
   report.added(book, had)
 }
 
+fn mark(edit book: Book, words: [Text], outcome: Outcome) -> Text {
+  chosen = sheet_numbers(book, words)
+  for number in chosen {
+    // A second, different mark is more likely to be a mistyped number than a change of mind.
+    had = book.sheets[number - 1].outcome
+    if had != outcome and had is not :waiting and outcome is not :waiting {
+      fail Refusal {
+        message: "sheet {number} is already {had.name}. To change that, unmark it first",
+      }
+    }
+  }
+
+  output = report.marking(book, chosen, outcome)
+  for number in chosen { book.mark(number, outcome) }
+  output + report.what_next(book)
+}
+
 fn print(book: Book, words: [Text]) -> Text {
   chosen = if words.is_empty() { planner.run_order(book) } else { sheet_numbers(book, words) }
   if chosen.is_empty() {
@@ -94,6 +116,9 @@ fn run(command: Command) -> Text {
     :start(file, design_file) => start(file, design_file)
     :plan(file, count) => change_book(file, (edit book) => plan(edit book, count))
     :print(file, words) => print(read_book(file), words)
+    :done(file, words) => change_book(file, (edit book) => mark(edit book, words, :done))
+    :spoiled(file, words) => change_book(file, (edit book) => mark(edit book, words, :spoiled))
+    :unmark(file, words) => change_book(file, (edit book) => mark(edit book, words, :waiting))
   }
 }
 

@@ -1,5 +1,7 @@
 // These tests run the real main on a simulated machine.
-import server/scenarios { CommandResult, check_all_or_nothing, read_file, run_command, write_file }
+import server/scenarios {
+  CommandResult, check_all_or_nothing, check_concurrent, read_file, run_command, write_file,
+}
 
 const forest: [u8] = embed "../examples/forest.txt"
 
@@ -108,6 +110,44 @@ test "no command overwrites a book or a file that it can't read" with scenarios 
   })
 }
 
-test "a plan is saved whole or not at all, whatever fails" with scenarios {
-  with_book(() => check_all_or_nothing("plan b 7", reads: ["print b"]))
+test "replanning replaces a spoiled sheet, and leaves every other as it was" with scenarios {
+  with_book(() => {
+    expect output_of("done b 1 3") == "Now done: 1, 3.\nRun next, in this order: 2, 4-6.\n"
+    expect output_of("spoiled b 2")
+      == "Now spoiled: 2.\nRun `sessions plan` before the next session.\n"
+    before = output_of("print b 1-6")
+    expect output_of("plan b")
+      == "New: 7.\nSheet 7 takes the place of sheet 2.\nRun next, in this order: 7, 4-6.\n"
+    expect output_of("print b 1-6") == before
+    expect headings(output_of("print b"))
+      == ["Sheet 7, in place of sheet 2", "Sheet 4", "Sheet 5", "Sheet 6"]
+    expect output_of("print b 7").lines()[3..] == output_of("print b 2").lines()[3..]
+    expect output_of("print b 2").lines()[2] == "This sheet is already spoiled. Don't run it again."
+  })
+}
+
+test "a mark is only changed on purpose, and a refused command marks nothing" with scenarios {
+  with_book(() => {
+    _ = output_of("done b 2")
+    before = read_file("b")
+    expect run_command("spoiled b 1-3")
+      == refused("sheet 2 is already done. To change that, unmark it first")
+    expect run_command("done b 1 7") == refused("there's no sheet 7: the book has 6")
+    expect run_command("done b").exit_code == 2
+    expect read_file("b") == before
+    expect output_of("done b 1-2").starts_with("Now done: 1.\nAlready done: 2.\n")
+    expect output_of("unmark b 2") == "Now waiting: 2.\nRun next, in this order: 2-6.\n"
+    expect output_of("spoiled b 2").starts_with("Now spoiled: 2.\n")
+  })
+}
+
+test "a change is saved whole or not at all, whatever fails" with scenarios {
+  command = each("plan b 7", "done b 1-2")
+  with_book(() => check_all_or_nothing(command, reads: ["print b"]))
+}
+
+test "two commands at once act as if one ran after the other" with scenarios {
+  first = each("plan b 7", "done b 1", "spoiled b 1")
+  second = each("plan b 8", "done b 1-2", "print b")
+  with_book(() => check_concurrent(first, second))
 }

@@ -1,5 +1,5 @@
 // Words what the researcher reads in the terminal.
-import ./book { Book }
+import ./book { Book, Outcome }
 import ./forms { Shape }
 import ./numbers
 import ./planner
@@ -39,8 +39,21 @@ pub fn added(book: Book, had: Size) -> Text {
   lines([headline]) + lines(texts) + what_next(book)
 }
 
+// Says what marking these sheets will change. A repeated mark is pointed out, since it may mean
+// that a number was mistyped, or that a sheet was run twice.
+pub fn marking(book: Book, chosen: [Positive], outcome: Outcome) -> Text {
+  changed = chosen.filter(number => book.sheets[number - 1].outcome != outcome)
+  same = chosen.filter(number => book.sheets[number - 1].outcome == outcome)
+  listed("Now {outcome.name}", changed) + listed("Already {outcome.name}", same)
+}
+
+// A line of sheet numbers, or nothing if there are none.
+fn listed(label: Str, sheets: [Positive]) -> Text {
+  if sheets.is_empty() { "" } else { "{label}: {numbers.text(sheets)}.\n" }
+}
+
 pub fn what_next(book: Book) -> Text {
   order = planner.run_order(book)
   if order.is_empty() { return "Run `sessions plan` before the next session.\n" }
-  "Run next, in this order: {numbers.text(order)}.\n"
+  listed("Run next, in this order", order)
 }

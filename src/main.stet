@@ -21,6 +21,7 @@ type Command =
   | done(book: cli.File, sheets: Words)  // mark sheets as completed, as in: 1-3 5
   | spoiled(book: cli.File, sheets: Words)  // mark sheets whose sessions can't be used
   | unmark(book: cli.File, sheets: Words)  // take back a mark that was made by mistake
+  | status(book: cli.File)  // say how balanced the study is so far, and what to run next
 
 type Words = List<Text> where it.size > 0
 
@@ -119,6 +120,7 @@ fn run(command: Command) -> Text {
     :done(file, words) => change_book(file, (edit book) => mark(edit book, words, :done))
     :spoiled(file, words) => change_book(file, (edit book) => mark(edit book, words, :spoiled))
     :unmark(file, words) => change_book(file, (edit book) => mark(edit book, words, :waiting))
+    :status(file) => report.status(read_book(file))
   }
 }
 

@@ -141,6 +141,38 @@ test "a mark is only changed on purpose, and a refused command marks nothing" wi
   })
 }
 
+test "status shows the imbalance, and then its repair" with scenarios {
+  with_book(() => {
+    expect output_of("status b")
+      == "Animals of the forest\nWaiting: 1-6.\nRun next, in this order: 1-6.\n"
+    _ = output_of("done b 1 3")
+    _ = output_of("spoiled b 2")
+    expect output_of("status b") == """
+      Animals of the forest
+      Done: 1, 3.
+      Spoiled: 2.
+      Waiting: 4-6.
+      Not yet replaced: 2.
+
+      0 complete blocks of 3 sheets. Exact balance needs 1 more session.
+      In the sessions that are done        least  most
+        an item in a condition                 0     1
+        an item                                2     2
+        a condition                            8     8
+        a condition in a position              0     1
+        a condition after a different one      2     3
+        an item's mean position              3.0  11.0
+
+      Run `sessions plan` before the next session.
+
+      """
+    _ = output_of("plan b")
+    _ = output_of("done b 7")
+    expect output_of("status b")
+      .contains("\n1 complete block of 3 sheets. Items and conditions are in exact balance.\n")
+  })
+}
+
 test "a change is saved whole or not at all, whatever fails" with scenarios {
   command = each("plan b 7", "done b 1-2")
   with_book(() => check_all_or_nothing(command, reads: ["print b"]))

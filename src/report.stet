@@ -1,4 +1,6 @@
 // Words what the researcher reads in the terminal.
+import unicode
+import ./balance
 import ./book { Book, Outcome }
 import ./forms { Shape }
 import ./numbers
@@ -56,4 +58,46 @@ pub fn what_next(book: Book) -> Text {
   order = planner.run_order(book)
   if order.is_empty() { return "Run `sessions plan` before the next session.\n" }
   listed("Run next, in this order", order)
+}
+
+pub fn status(book: Book) -> Text {
+  var text = "{book.study.title}\n"
+  text += listed("Done", book.numbers_with(:done))
+  text += listed("Spoiled", book.numbers_with(:spoiled))
+  text += listed("Waiting", book.numbers_with(:waiting))
+  text += listed("Not yet replaced", planner.unreplaced(book))
+  if book.sheets.any(sheet => sheet.outcome is :done) { text += "\n{balance_so_far(book)}\n" }
+  text + what_next(book)
+}
+
+fn balance_so_far(book: Book) -> Text {
+  blocks = counted(balance.complete_blocks(book).size, "complete block")
+  size = counted(Shape.of(book.study).block_size(), "sheet")
+  missing = balance.sessions_to_balance(book)
+  verdict = if missing == 0 {
+    "Items and conditions are in exact balance."
+  } else {
+    "Exact balance needs {counted(missing, "more session")}."
+  }
+
+  counts = balance.counts(book)
+  var rows: List<List<Text>> = [["In the sessions that are done", "least", "most"]]
+  for (label, values) in [
+    ("an item in a condition", counts.pairs),
+    ("an item", counts.items),
+    ("a condition", counts.conditions),
+    ("a condition in a position", counts.positions),
+    ("a condition after a different one", counts.steps),
+  ] {
+    if (values.min(), values.max()) is (some(least), some(most)) {
+      rows.push(["  {label}", "{least}", "{most}"])
+    }
+  }
+
+  means = counts.mean_positions
+  if (means.min_by(mean => mean), means.max_by(mean => mean)) is (some(least), some(most)) {
+    rows.push(["  an item's mean position", least.to_fixed(1), most.to_fixed(1)])
+  }
+
+  "{blocks} of {size}. {verdict}\n" + unicode.format_table(rows, [:left, :right, :right])
 }

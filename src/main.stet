@@ -4,6 +4,7 @@ import io
 import system
 import ./book { Book, Outcome }
 import ./design
+import ./export
 import ./mix
 import ./numbers
 import ./paper
@@ -22,6 +23,7 @@ type Command =
   | spoiled(book: cli.File, sheets: Words)  // mark sheets whose sessions can't be used
   | unmark(book: cli.File, sheets: Words)  // take back a mark that was made by mistake
   | status(book: cli.File)  // say how balanced the study is so far, and what to run next
+  | export(book: cli.File)  // print every sheet's trials as CSV
 
 type Words = List<Text> where it.size > 0
 
@@ -121,6 +123,7 @@ fn run(command: Command) -> Text {
     :spoiled(file, words) => change_book(file, (edit book) => mark(edit book, words, :spoiled))
     :unmark(file, words) => change_book(file, (edit book) => mark(edit book, words, :waiting))
     :status(file) => report.status(read_book(file))
+    :export(file) => export.trials_as_csv(read_book(file))
   }
 }
 

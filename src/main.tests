@@ -173,6 +173,23 @@ test "status shows the imbalance, and then its repair" with scenarios {
   })
 }
 
+test "export gives each trial with its sheet's outcome and block" with scenarios {
+  with_tool(() => {
+    write_file("tiny.txt", "length: 1\nstreak: 1\n[conditions]\n+6 dB\nsoft\n[sounds]\na, b\n")
+    for command in ["start b tiny.txt", "plan b 3", "spoiled b 1", "plan b 1", "done b 2-4"] {
+      _ = output_of(command)
+    }
+
+    expect output_of("export b").lines() == [
+      "sheet,outcome,block,form,copy_of,trial,kind,item,condition",
+      `1,spoiled,,1,,1,sound,"a, b",+6 dB`,
+      `2,done,1,2,,1,sound,"a, b",soft`,
+      `3,done,,1,,1,sound,"a, b",+6 dB`,
+      `4,done,1,1,1,1,sound,"a, b",+6 dB`,
+    ]
+  })
+}
+
 test "a change is saved whole or not at all, whatever fails" with scenarios {
   command = each("plan b 7", "done b 1-2")
   with_book(() => check_all_or_nothing(command, reads: ["print b"]))

@@ -1,0 +1,40 @@
+#!/bin/sh
+# Takes a study far larger than any field trip through every command, and checks the rules on the
+# exported trials. 1,000 items in 6 conditions, at 410 to a session, make a block of 600 sheets.
+set -eu
+
+{
+  printf 'length: 410\nstreak: 2\n[conditions]\n'
+  seq -f 'condition %g' 6
+  echo '[pictures]'
+  seq -f 'picture %g' 600
+  echo '[sounds]'
+  seq -f 'sound %g' 400
+} > design.txt
+
+"$PROGRAM" start book.json design.txt | grep -qF 'A block is 600 sheets'
+"$PROGRAM" plan book.json > /dev/null
+"$PROGRAM" done book.json 1-99 200-300 > /dev/null
+"$PROGRAM" spoiled book.json 100-119 > /dev/null
+"$PROGRAM" print book.json 1-600 > before.txt
+"$PROGRAM" plan book.json | grep -qF 'Run next, in this order: 601-620, 120-199, 301-600.'
+"$PROGRAM" print book.json 1-600 > after.txt
+cmp before.txt after.txt
+"$PROGRAM" done book.json 601-620, 120-199, 301-600 > /dev/null
+"$PROGRAM" status book.json | grep -qF 'are in exact balance'
+"$PROGRAM" export book.json > trials.csv
+
+awk -F, '
+  function fail(why) { print why; failed = 1; exit 1 }
+  NR == 1 { next }
+  seen[$1 "," $8]++ { fail("sheet " $1 " repeats " $8) }
+  { run = ($1 == sheet && $9 == condition) ? run + 1 : 1; sheet = $1; condition = $9 }
+  run > 2 { fail("sheet " $1 " breaks the streak") }
+  $3 == 1 { pairs[$8 "," $9]++; positions[$6 "," $9]++ }
+  END {
+    if (failed) exit 1
+    for (key in pairs) { if (pairs[key] != 41) fail(key " is out of balance"); count++ }
+    if (count != 6000) fail("some items are missing from a condition")
+    for (key in positions) if (positions[key] != 100) fail(key " is out of balance")
+  }
+' trials.csv

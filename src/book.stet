@@ -14,6 +14,21 @@ pub data Sheet {
 }
 
 pub type Book { pub readonly study: Study, pub readonly sheets: List<Sheet> }
+  // No condition runs longer than the streak.
+  claim every sheet in @sheets { has_no_long_run(sheet.trials, @study.streak) }
+  // Nothing changes the study or a sheet's trials, or takes a sheet away.
+  claim every method {
+    @study == old @study and @sheets.size >= (old @sheets).size and every at, sheet in old @sheets {
+      @sheets[at] == Sheet { ..sheet, outcome: @sheets[at].outcome }
+    }
+  }
+
+// Any stretch of trials that's longer than the streak has two different conditions in it.
+pub spec fn has_no_long_run(trials: [Trial], streak: Positive) -> Bool {
+  every start in 0..trials.size - streak {
+    any at in start..=start + streak { trials[at].condition != trials[start].condition }
+  }
+}
 
 // A saved sheet isn't one that this program could have dealt.
 pub data DamagedSheet { number: Int }
@@ -49,6 +64,8 @@ fn Book.is_copy(self, sheet: Sheet, number: Positive) -> Bool {
 
 // Returns the new sheet's number.
 pub fn Book.add(edit self, take sheet: Sheet) -> Positive {
+  claim @sheets == old @sheets + [old sheet] and result == @sheets.size
+
   if not follows_rules(@study, sheet) { panic("a sheet was dealt that breaks the study's rules") }
   @sheets.push(sheet)
   @sheets.size
@@ -82,8 +99,17 @@ fn is_reordering(a: [Trial], b: [Trial]) -> Bool {
 }
 
 fn keeps_streak(trials: [Trial], streak: Positive) -> Bool {
+  claim result == has_no_long_run(trials, streak)
+
   var run_start = 0
   for at, trial in trials {
+    invariant 0 <= run_start <= at and (at == 0 or run_start < at) and at - run_start <= streak
+    invariant every i in run_start..at { trials[i].condition == trials[run_start].condition }
+    invariant run_start == 0 or trials[run_start - 1].condition != trials[run_start].condition
+    invariant every start in 0..at - streak {
+      any i in start..=start + streak { trials[i].condition != trials[start].condition }
+    }
+
     if trial.condition != trials[run_start].condition { run_start = at }
     if at - run_start >= streak { return false }
   }

@@ -31,6 +31,9 @@ fn Queue.new(book: Book) -> Queue {
 // Returns the form whose turn it is, and counts it as used. A tie goes to the first, because the
 // forms are most even when they're taken in order.
 fn take_turn(edit uses: List<Int>) -> Size {
+  claim result < uses.size and every count in old uses { (old uses)[result] <= count }
+  claim uses == (old uses).with_item_at(result, (old uses)[result] + 1)
+
   form = uses.find_min_by(count => count) else panic("a block has at least one form")
   uses[form] += 1
   form
@@ -50,6 +53,11 @@ pub fn unreplaced(book: Book) -> List<Positive> {
 
 // Adds whichever sheets the next `count` sessions need and the book doesn't have yet.
 pub fn plan(edit book: Book, count: Positive) {
+  // Every sheet that was there stays as it was, with its mark, and the new ones are waiting.
+  claim book.study == old book.study and book.sheets.size >= (old book.sheets).size
+  claim every at, sheet in old book.sheets { book.sheets[at] == sheet }
+  claim every at in (old book.sheets).size..book.sheets.size { book.sheets[at].outcome is :waiting }
+
   var queue = Queue.new(book), dealer = Dealer.new(book.study)
   for sheet in book.sheets {
     if sheet.copy_of is none { dealer.record(sheet.trials) }

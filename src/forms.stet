@@ -4,9 +4,12 @@
 // The forms are cut, one after another, from a walk that steps to the next item and the next
 // condition together. Whenever that would bring it back to a pair that it has had, it skips one
 // item. So it visits every pair once before any pair twice, and can be stopped anywhere.
+part proofs/forms
+
 import ./study { Positive, Study, Trial }
 
-pub data Shape { items: Positive, conditions: Positive, length: Positive } where length <= items
+pub data Shape { items: Size, conditions: Size, length: Size }
+  where 1 <= length <= items, conditions >= 1
 
 pub fn Shape.of(study: Study) -> Shape {
   Shape { items: study.items.size, conditions: study.conditions.size, length: study.length }
@@ -15,7 +18,13 @@ pub fn Shape.of(study: Study) -> Shape {
 fn Shape.pairs(self) -> Int { @items * @conditions }
 
 // The fewest sheets that can have every item in every condition equally often.
-pub fn Shape.block_size(self) -> Int { @pairs() / @pairs().gcd(@length) }
+pub fn Shape.block_size(self) -> Int {
+  claim result >= 1 and result * @length % (@items * @conditions) == 0 by {
+    block_is_whole_laps(@pairs(), @length)
+  }
+
+  @pairs() / @pairs().gcd(@length)
+}
 
 // How often a block has each item in each condition.
 pub fn Shape.times_per_block(self) -> Int { @length / @pairs().gcd(@length) }
@@ -23,13 +32,56 @@ pub fn Shape.times_per_block(self) -> Int { @length / @pairs().gcd(@length) }
 // After this many steps, the items and the conditions both start again.
 fn Shape.cycle(self) -> Int { @items * (@conditions / @items.gcd(@conditions)) }
 
+// The trials that the walk visits in these steps.
+pub spec fn Shape.walk(self, from: Int, to: Int) -> [Trial] {
+  range_list(from, to).map(step => @trial_at(step))
+}
+
+spec fn Shape.trial_at(self, step: Int) -> Trial {
+  cycle = @items * (@conditions / @items.gcd(@conditions))
+  if step < 0 or cycle < 1 { return Trial { item: 0, condition: 0 } }
+  Trial { item: (step + step / cycle) % @items, condition: step % @conditions }
+}
+
 // Returns the trials of a form. Forms are counted from 0.
 pub fn Shape.trials(self, form: Size) -> List<Trial> {
+  claim result == @walk(form * @length, form * @length + @length)
+  claim result.all_distinct(trial => trial.item) by { form_has_no_item_twice(self, form) }
+
   cycle = @cycle()
   List.filled_by(@length, at => {
     step = form * @length + at
     Trial { item: (step + step / cycle) % @items, condition: step % @conditions }
   })
+}
+
+// How often a trial comes on this many sheets, when they take the first `forms` forms in turn.
+pub spec fn Shape.times_in_turn(self, forms: Positive, sheets: Int, trial: Trial) -> Int {
+  decreases sheets
+
+  if sheets <= 0 { return 0 }
+  first = (sheets - 1) % forms * @length
+  @times_in_turn(forms, sheets - 1, trial) + @walk(first, first + @length).count_of(trial)
+}
+
+// Whether a count is the average for an item in a condition on this many sheets, rounded up or
+// down. If the average is a whole number, the count is exactly that.
+pub spec fn Shape.is_fair(self, count: Int, sheets: Int) -> Bool {
+  (count - 1) * (@items * @conditions) < sheets * @length < (count + 1) * (@items * @conditions)
+}
+
+pub proof fn forms_in_turn_are_fair(shape: Shape, forms: Positive, sheets: Int, trial: Trial) {
+  require sheets >= 0, forms * shape.length % (shape.items * shape.conditions) == 0
+  require trial.item < shape.items, trial.condition < shape.conditions
+  claim shape.is_fair(shape.times_in_turn(forms, sheets, trial), sheets)
+
+  times_by_blocks(shape, forms, sheets, trial)
+  walk_is_fair(shape, forms * shape.length, trial)
+  walk_is_fair(shape, sheets % forms * shape.length, trial)
+  pairs = shape.items * shape.conditions
+  in_block = shape.walk(0, forms * shape.length).count_of(trial)
+  prove in_block * pairs == forms * shape.length
+  prove sheets * shape.length == sheets / forms * in_block * pairs + sheets % forms * shape.length
 }
 
 // Returns the closest session lengths, one below and one above, whose blocks are at most half as

@@ -1,13 +1,28 @@
 // Measures how balanced the completed sessions are.
-import ./book { Book }
-import ./forms { Shape }
-import ./study { Positive }
+import ./book { Book, Sheet, has_its_form }
+import ./forms { Shape, forms_in_turn_are_fair }
+import ./study { Positive, Study, Trial }
+
+pub spec fn is_done_with(book: Book, number: Int, form: Int) -> Bool {
+  1 <= number <= book.sheets.size
+    and book.sheets[number - 1].outcome is :done
+    and book.sheets[number - 1].form == form
+}
 
 // For each form, its completed sheets. A copy stands where its original would have.
 fn done_by_form(book: Book) -> List<List<Positive>> {
+  claim result.size == Shape.of(book.study).block_size()
+  claim every form, numbers in result {
+    every number in numbers { is_done_with(book, number, form) }
+  }
+
   var by_form = List.filled(Shape.of(book.study).block_size(), List<Positive>())
   done = book.numbers_with(:done)
   for number in done.sorted_by(number => book.sheets[number - 1].copy_of else number) {
+    invariant every form, numbers in by_form {
+      every each in numbers { is_done_with(book, each, form) }
+    }
+
     by_form[book.sheets[number - 1].form].push(number)
   }
 
@@ -16,9 +31,77 @@ fn done_by_form(book: Book) -> List<List<Positive>> {
 
 // The first block is the first completed sheet of every form, and so on while no form runs out.
 pub fn complete_blocks(book: Book) -> List<List<Positive>> {
+  claim every block in result {
+    block.size == Shape.of(book.study).block_size()
+      and every form, number in block { is_done_with(book, number, form) }
+  }
+
   by_form = done_by_form(book)
   count = by_form.map(sheets => sheets.size).min() else panic("a block has at least one form")
   List.filled_by(count, block => by_form.map(sheets => sheets[block]))
+}
+
+// How often a trial comes on the sheets with these numbers.
+pub spec fn times_on(book: Book, numbers: [Positive], trial: Trial) -> Int {
+  numbers.sum(number => if book.sheets.get(number - 1) is some(sheet) {
+    sheet.trials.count_of(trial)
+  } else {
+    0
+  })
+}
+
+pub spec fn is_in_study(book: Book, trial: Trial) -> Bool {
+  trial.item < book.study.items.size and trial.condition < book.study.conditions.size
+}
+
+// Within each complete block, every item appears in every condition exactly equally often.
+pub proof fn blocks_are_exact(book: Book, block: [Positive], a: Trial, b: Trial) {
+  require complete_blocks(book).has(block), is_in_study(book, a), is_in_study(book, b)
+  claim times_on(book, block, a) == times_on(book, block, b) >= 1
+
+  shape = Shape.of(book.study)
+  times_follow_forms(book, block, block.size, a)
+  times_follow_forms(book, block, block.size, b)
+  forms_in_turn_are_fair(shape, block.size, block.size, a)
+  forms_in_turn_are_fair(shape, block.size, block.size, b)
+}
+
+// However few sheets are done, if they took the forms in turn then no item has been in a condition
+// two times more than another item has, in that condition or any other.
+pub proof fn stopping_early_is_fair(
+  book: Book,
+  forms: Positive,
+  numbers: [Positive],
+  a: Trial,
+  b: Trial,
+) {
+  require forms == Shape.of(book.study).block_size(), is_in_study(book, a), is_in_study(book, b)
+  require every at, number in numbers { is_done_with(book, number, at % forms) }
+  claim times_on(book, numbers, a) <= times_on(book, numbers, b) + 1
+
+  shape = Shape.of(book.study)
+  times_follow_forms(book, numbers, forms, a)
+  times_follow_forms(book, numbers, forms, b)
+  forms_in_turn_are_fair(shape, forms, numbers.size, a)
+  forms_in_turn_are_fair(shape, forms, numbers.size, b)
+}
+
+proof fn times_follow_forms(book: Book, numbers: [Positive], forms: Positive, trial: Trial) {
+  require every at, number in numbers { is_done_with(book, number, at % forms) }
+  decreases numbers.size
+  claim times_on(book, numbers, trial)
+    == Shape.of(book.study).times_in_turn(forms, numbers.size, trial)
+
+  if numbers.last() is some(last) {
+    times_follow_forms(book, numbers[..numbers.size - 1], forms, trial)
+    sheet = book.sheets[last - 1]
+    first = sheet.form * book.study.length
+    permutation_count_of(
+      sheet.trials,
+      Shape.of(book.study).walk(first, first + book.study.length),
+      trial,
+    )
+  }
 }
 
 // How many more sessions would put every completed sheet in a complete block.

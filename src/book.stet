@@ -14,6 +14,10 @@ pub data Sheet {
 }
 
 pub type Book { pub readonly study: Study, pub readonly sheets: List<Sheet> }
+  // Each sheet has just the trials of its form.
+  claim every sheet in @sheets { has_its_form(@study, sheet) }
+  // No volunteer meets the same item twice.
+  claim every sheet in @sheets { sheet.trials.all_distinct(trial => trial.item) }
   // No condition runs longer than the streak.
   claim every sheet in @sheets { has_no_long_run(sheet.trials, @study.streak) }
   // Nothing changes the study or a sheet's trials, or takes a sheet away.
@@ -22,6 +26,11 @@ pub type Book { pub readonly study: Study, pub readonly sheets: List<Sheet> }
       @sheets[at] == Sheet { ..sheet, outcome: @sheets[at].outcome }
     }
   }
+
+pub spec fn has_its_form(study: Study, sheet: Sheet) -> Bool {
+  first = sheet.form * study.length
+  is_permutation(sheet.trials, Shape.of(study).walk(first, first + study.length))
+}
 
 // Any stretch of trials that's longer than the streak has two different conditions in it.
 pub spec fn has_no_long_run(trials: [Trial], streak: Positive) -> Bool {
@@ -78,6 +87,10 @@ pub fn Book.mark(edit self, number: Positive, outcome: Outcome) {
 }
 
 pub fn Book.numbers_with(self, outcome: Outcome) -> List<Positive> {
+  claim every number in result {
+    number <= @sheets.size and @sheets[number - 1].outcome == outcome
+  }
+
   var numbers = List<Positive>()
   for at, sheet in @sheets {
     if sheet.outcome == outcome { numbers.push(at + 1) }
@@ -88,6 +101,10 @@ pub fn Book.numbers_with(self, outcome: Outcome) -> List<Positive> {
 
 // Whether a sheet has just the trials of its form, in an order that keeps the streak.
 fn follows_rules(study: Study, sheet: Sheet) -> Bool {
+  claim if result {
+    has_its_form(study, sheet) and sheet.trials.all_distinct(trial => trial.item)
+  }
+
   shape = Shape.of(study)
   sheet.form < shape.block_size()
     and is_reordering(sheet.trials, shape.trials(sheet.form))
@@ -95,6 +112,8 @@ fn follows_rules(study: Study, sheet: Sheet) -> Bool {
 }
 
 fn is_reordering(a: [Trial], b: [Trial]) -> Bool {
+  claim if result { is_permutation(a, b) }
+
   a.sorted_by(trial => trial.item) == b.sorted_by(trial => trial.item)
 }
 

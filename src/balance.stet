@@ -92,15 +92,8 @@ proof fn times_follow_forms(book: Book, numbers: [Positive], forms: Positive, tr
   claim times_on(book, numbers, trial)
     == Shape.of(book.study).times_in_turn(forms, numbers.size, trial)
 
-  if numbers.last() is some(last) {
+  if numbers.size > 0 {
     times_follow_forms(book, numbers[..numbers.size - 1], forms, trial)
-    sheet = book.sheets[last - 1]
-    first = sheet.form * book.study.length
-    permutation_count_of(
-      sheet.trials,
-      Shape.of(book.study).walk(first, first + book.study.length),
-      trial,
-    )
   }
 }
 

@@ -125,9 +125,6 @@ fn keeps_streak(trials: [Trial], streak: Positive) -> Bool {
     invariant 0 <= run_start <= at and (at == 0 or run_start < at) and at - run_start <= streak
     invariant every i in run_start..at { trials[i].condition == trials[run_start].condition }
     invariant run_start == 0 or trials[run_start - 1].condition != trials[run_start].condition
-    invariant every start in 0..at - streak {
-      any i in start..=start + streak { trials[i].condition != trials[start].condition }
-    }
 
     if trial.condition != trials[run_start].condition { run_start = at }
     if at - run_start >= streak { return false }

@@ -19,9 +19,7 @@ fn Shape.pairs(self) -> Int { @items * @conditions }
 
 // The fewest sheets that can have every item in every condition equally often.
 pub fn Shape.block_size(self) -> Int {
-  claim result >= 1 and result * @length % (@items * @conditions) == 0 by {
-    block_is_whole_laps(@pairs(), @length)
-  }
+  claim result >= 1 and result * @length % (@items * @conditions) == 0
 
   @pairs() / @pairs().gcd(@length)
 }
@@ -80,7 +78,6 @@ pub proof fn forms_in_turn_are_fair(shape: Shape, forms: Positive, sheets: Int, 
   walk_is_fair(shape, sheets % forms * shape.length, trial)
   pairs = shape.items * shape.conditions
   in_block = shape.walk(0, forms * shape.length).count_of(trial)
-  prove in_block * pairs == forms * shape.length
   prove sheets * shape.length == sheets / forms * in_block * pairs + sheets % forms * shape.length
 }
 

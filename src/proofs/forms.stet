@@ -17,12 +17,7 @@ proof fn combination_divides(a: Int, b: Int) {
   decreases b
   claim combination(a, b) >= 1 and a % combination(a, b) == 0 and b % combination(a, b) == 0
 
-  if b > 0 {
-    combination_divides(b, a % b)
-    g = combination(b, a % b)
-    prove combination(a, b) == g
-    division_is_unique(a, g, a / b * (b / g) + a % b / g, 0)
-  }
+  if b > 0 { combination_divides(b, a % b) }
 }
 
 // A number that both divide is a multiple of their least common multiple.
@@ -34,45 +29,24 @@ proof fn common_multiple(a: Size, b: Size, p: Int, q: Int) {
   g = combination(a, b)
   d = a.gcd(b)
   (x, y) = bezout(a, b)
-  prove d % g == 0
   k = d / g
-  prove d == k * (a * x + b * y)
-  prove p * d == b * (k * (q * x + p * y))
-  prove b == b / d * d
   prove p == b / d * (k * (q * x + p * y))
-  division_is_unique(p, b / d, k * (q * x + p * y), 0)
 }
 
 spec fn Shape.exact_cycle(self) -> Int { @items * (@conditions / @items.gcd(@conditions)) }
-
-proof fn cycle_divides_pairs(shape: Shape) {
-  claim shape.exact_cycle() >= shape.items
-  claim shape.exact_cycle() * shape.items.gcd(shape.conditions) == shape.items * shape.conditions
-}
-
-// Two numbers that are less than `n` apart leave different remainders.
-proof fn remainders_differ(a: Int, b: Int, n: Int) {
-  require 0 <= a < b < a + n
-  claim a % n != b % n
-}
 
 // A form spans at most one skip, and none if it has every item.
 proof fn items_differ(shape: Shape, form: Int, a: Int, b: Int) {
   require form >= 0, form * shape.length <= a < b < form * shape.length + shape.length
   claim shape.trial_at(a).item != shape.trial_at(b).item
 
-  cycle_divides_pairs(shape)
   cycle = shape.exact_cycle()
-  prove a >= 0
   prove a / cycle <= b / cycle <= a / cycle + 1
   if shape.length == shape.items {
     laps = shape.conditions / shape.items.gcd(shape.conditions)
-    prove laps >= 1
     division_is_unique(a, cycle, form / laps, form % laps * shape.items + a - form * shape.items)
     division_is_unique(b, cycle, form / laps, form % laps * shape.items + b - form * shape.items)
   }
-
-  remainders_differ(a + a / cycle, b + b / cycle, shape.items)
 }
 
 proof fn form_has_no_item_twice(shape: Shape, form: Int) {
@@ -98,51 +72,30 @@ proof fn pairs_differ(shape: Shape, lap: Int, a: Int, b: Int) {
   require b < (lap + 1) * (shape.items * shape.conditions)
   claim shape.trial_at(a) != shape.trial_at(b)
 
-  cycle_divides_pairs(shape)
   (n, c) = (shape.items, shape.conditions)
   d = n.gcd(c)
   cycle = shape.exact_cycle()
-  prove a >= 0
   if shape.trial_at(a) == shape.trial_at(b) {
     skips = b / cycle - a / cycle
     quotient_bound(a, cycle, lap * d)
-    quotient_bound(b, cycle, lap * d + d)
     prove 0 <= skips < d
     q = b / c - a / c
     p = (b + b / cycle) / n - (a + a / cycle) / n
     prove b - a == c * q
     prove b - a + skips == n * p
     prove skips == d * (n / d * p - c / d * q)
-    prove skips == 0
-    prove p >= 1
     common_multiple(n, c, p, q)
     prove p >= c / d
-    prove b - a >= cycle
-    prove b - a < cycle
+
+    // Steps that are a cycle apart have a skip between them, which can't be.
+    prove b - a >= cycle and skips == 0
   }
-}
-
-proof fn block_is_whole_laps(pairs: Positive, length: Positive) {
-  claim pairs / pairs.gcd(length) >= 1 and pairs / pairs.gcd(length) * length % pairs == 0
-
-  d = pairs.gcd(length)
-  division_is_unique(pairs / d * length, pairs, length / d, 0)
 }
 
 proof fn walks_join(shape: Shape, from: Int, middle: Int, to: Int, trial: Trial) {
   require from <= middle <= to
   claim shape.walk(from, to).count_of(trial)
     == shape.walk(from, middle).count_of(trial) + shape.walk(middle, to).count_of(trial)
-
-  prove shape.walk(from, to) == shape.walk(from, middle) + shape.walk(middle, to)
-}
-
-proof fn distinct_once(trials: [Trial], trial: Trial) {
-  require trials.all_distinct(each => each)
-  decreases trials.size
-  claim trials.count_of(trial) == Int(trials.has(trial))
-
-  if trials.size > 0 { distinct_once(trials[..trials.size - 1], trial) }
 }
 
 // Part of a lap has no pair twice, so a whole one has room for them all.
@@ -162,7 +115,6 @@ proof fn once_in_a_lap(shape: Shape, lap: Int, steps: Int, trial: Trial) {
     pairs_differ(shape, lap, first + j, first + i)
   }
 
-  distinct_once(visited, trial)
   if steps == pairs { has_every_pair(shape, visited, trial) }
 }
 
@@ -176,15 +128,6 @@ proof fn has_every_pair(shape: Shape, trials: [Trial], trial: Trial) {
   claim trials.has(trial)
 
   c = shape.conditions
-  prove every each in trials {
-    (each.item * c + each.condition) / c == each.item
-      and (each.item * c + each.condition) % c == each.condition
-      and 0 <= each.item * c + each.condition < trials.size
-  } by {
-    index_splits(each.item, each.condition, c)
-  }
-
-  index_splits(trial.item, trial.condition, c)
   pigeonhole_in_range(trials, each => each.item * c + each.condition, 0, trials.size)
   prove 0 <= trial.item * c + trial.condition < trials.size
 }
@@ -198,7 +141,6 @@ proof fn once_in_each_lap(shape: Shape, laps: Int, trial: Trial) {
   if laps > 0 {
     once_in_each_lap(shape, laps - 1, trial)
     once_in_a_lap(shape, laps - 1, pairs, trial)
-    walks_join(shape, 0, (laps - 1) * pairs, laps * pairs, trial)
   }
 }
 
@@ -214,7 +156,6 @@ proof fn walk_is_fair(shape: Shape, steps: Int, trial: Trial) {
   once_in_each_lap(shape, laps, trial)
   once_in_a_lap(shape, laps, steps % pairs, trial)
   walks_join(shape, 0, laps * pairs, steps, trial)
-  prove count == laps or (count == laps + 1 and steps % pairs > 0)
 }
 
 proof fn times_by_blocks(shape: Shape, forms: Positive, sheets: Int, trial: Trial) {

@@ -5,6 +5,8 @@ import ./study { Item, Positive, Study }
 // A mistake in a design. One that's about the whole file has no line.
 pub data Mistake { line: Int? = none, message: Text }
 
+const heading_marks = ascii_set("[]: ")
+
 type Section = conditions | pictures | sounds
 type Setting = title | length | streak | seed
 
@@ -33,10 +35,10 @@ pub fn parse(text: Str) -> Study {
 
 fn Draft.read_line(edit self, text: Str, line: Int) {
   if text.is_empty() or text.starts_with("#") { return }
-  if text.starts_with("[") and text.ends_with("]") {
-    name = text.trim_prefix("[").trim_suffix("]").trim().lower_ascii()
-    @section = Section.from_name(name)
-      else fail Mistake { line, message: "expected [conditions], [pictures] or [sounds]" }
+  if is_meant_as_heading(text) {
+    @section = Section.all.first_where(
+      section => text.replace(" ", "").lower_ascii() == "[{section.name}]"
+    ) else fail Mistake { line, message: "expected [conditions], [pictures] or [sounds]" }
     return
   }
 
@@ -58,6 +60,13 @@ fn Draft.read_line(edit self, text: Str, line: Int) {
       @items.push(Item { name: text, kind: if section is :pictures { :picture } else { :sound } })
     }
   }
+}
+
+// This includes slips such as "sounds:", which would otherwise be dealt to volunteers as an item.
+fn is_meant_as_heading(text: Str) -> Bool {
+  bare = text.trim_chars(heading_marks)
+  (text.starts_with("[") and text.ends_with("]"))
+    or (bare != text and Section.from_name(bare.lower_ascii()) is not none)
 }
 
 // Splits a line such as "length: 12".

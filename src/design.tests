@@ -39,6 +39,12 @@ test "a mistake on a line is reported with its number" {
     == "1: expected title:, length:, streak:, seed:, or a heading such as [pictures]"
 }
 
+test "a mistyped heading isn't taken for an item" {
+  expect mistake_in(small + each("Sounds:", "[sounds", "sounds]", "[sounds]:"))
+    == "10: expected [conditions], [pictures] or [sounds]"
+  expect parse(small + "sounds\n[pa] syllable").items.size == 4
+}
+
 test "a design that's unfinished or can't be met is refused" {
   expect mistake_in("") == "0: say how many trials a session has, as in length: 12"
   expect mistake_in("length: 1")

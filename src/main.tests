@@ -4,6 +4,7 @@ import server/scenarios {
 }
 
 const forest: [u8] = embed "../examples/forest.txt"
+const four_sheets: [u8] = embed "golden/four-sheets.json"  // saved by the first version
 
 fn with_tool(scene: fn()) {
   scenarios.run(main, autostart: false, files: [("forest.txt", forest.utf8_lossy())], scene)
@@ -123,6 +124,82 @@ test "replanning replaces a spoiled sheet, and leaves every other as it was" wit
       == ["Sheet 7, in place of sheet 2", "Sheet 4", "Sheet 5", "Sheet 6"]
     expect output_of("print b 7").lines()[3..] == output_of("print b 2").lines()[3..]
     expect output_of("print b 2").lines()[2] == "This sheet is already spoiled. Don't run it again."
+  })
+}
+
+test "a study of short sessions is planned far ahead" with scenarios {
+  with_tool(() => {
+    write_file("short.txt", forest.replace("length: 12", "length: 4"))
+    expect output_of("start b short.txt") == """
+      Animals of the forest: 6 pictures and 6 sounds in 3 conditions.
+      A session has 4 trials, and the longest streak is 2.
+      A block is 9 sheets, and has every item in every condition 1 time.
+      With length: 9, a block would be only 4 sheets.
+      Run `sessions plan` before the next session.
+
+      """
+    expect output_of("plan b 900") == "New: 1-900.\nRun next, in this order: 1-900.\n"
+    expect output_of("done b 1-90") == "Now done: 1-90.\nRun next, in this order: 91-900.\n"
+  })
+}
+
+test "an earlier version's book is replanned, and its sheets stay as printed" with scenarios {
+  with_tool(() => {
+    write_file("b", four_sheets)
+    expect output_of("plan b 6")
+      == "New: 5-8.\nSheet 5 takes the place of sheet 2.\nRun next, in this order: 5, 3-4, 6-8.\n"
+    expect output_of("print b 1 3 4") == """
+      Animals of the forest
+      Sheet 1
+      This sheet is already done. Don't run it again.
+
+      Volunteer: ______________  Date: ____________  [ ] done  [ ] spoiled
+
+      #  Kind     Item               Condition  Response
+      1  picture  capybara.jpg       quiet      ____________________
+      2  picture  açaí.jpg           voices     ____________________
+      3  sound    howler-monkey.wav  quiet      ____________________
+      4  picture  anaconda.jpg       rain       ____________________
+      \u{c}
+      Animals of the forest
+      Sheet 3
+      For one volunteer who hasn't taken part before. Go from top to bottom.
+
+      Volunteer: ______________  Date: ____________  [ ] done  [ ] spoiled
+
+      #  Kind     Item           Condition  Response
+      1  picture  pirarucu.jpg   voices     ____________________
+      2  sound    tree-frog.wav  rain       ____________________
+      3  sound    cicada.wav     voices     ____________________
+      4  picture  jaguar.jpg     quiet      ____________________
+      \u{c}
+      Animals of the forest
+      Sheet 4
+      For one volunteer who hasn't taken part before. Go from top to bottom.
+
+      Volunteer: ______________  Date: ____________  [ ] done  [ ] spoiled
+
+      #  Kind     Item          Condition  Response
+      1  picture  anaconda.jpg  quiet      ____________________
+      2  picture  açaí.jpg      rain       ____________________
+      3  sound    macaw.wav     quiet      ____________________
+      4  picture  capybara.jpg  voices     ____________________
+
+      """
+    expect output_of("print b 5") == """
+      Animals of the forest
+      Sheet 5, in place of sheet 2
+      For one volunteer who hasn't taken part before. Go from top to bottom.
+
+      Volunteer: ______________  Date: ____________  [ ] done  [ ] spoiled
+
+      #  Kind     Item                Condition  Response
+      1  sound    macaw.wav           rain       ____________________
+      2  sound    screaming-piha.wav  quiet      ____________________
+      3  picture  tapir.jpg           rain       ____________________
+      4  sound    toucan.wav          voices     ____________________
+
+      """
   })
 }
 

@@ -60,3 +60,29 @@ test "after whole rounds, each condition has followed each other about equally o
   expect follows.size == conditions * (conditions - 1)
   expect spread(follows.values()) <= 1
 }
+
+// For each item, how often it came straight after each condition on these sheets.
+fn follows_on(study: Study, sheets: [List<Trial>]) -> List<List<Int>> {
+  var follows = List.filled(study.items.size, List.filled(study.conditions.size, 0))
+  for trials in sheets {
+    for at in 1..trials.size { follows[trials[at].item][trials[at - 1].condition] += 1 }
+  }
+
+  follows
+}
+
+// Whether the largest count is at most 1.3 times the smallest.
+fn is_about_equal(counts: [Int]) -> Bool {
+  counts.all(most => counts.all(least => most * 10 <= least * 13))
+}
+
+test "in short sessions, each item follows each condition about equally often" {
+  (items, conditions, length, count) = each((12, 3, 4, 900), (24, 4, 6, 960), (40, 4, 10, 960))
+  study = sample(items, conditions, length)
+  for counts in follows_on(study, dealt(study, count)) { expect is_about_equal(counts) }
+}
+
+test "after 60 long sessions, an item has followed each condition equally often, to within 6" {
+  study = sample(12, 3, 12, seed: each(1..=5))
+  for counts in follows_on(study, dealt(study, 60)) { expect spread(counts) <= 6 }
+}

@@ -1,5 +1,8 @@
 import ./samples { sample, spread }
 
+// The items on each of 61 sheets that the first version dealt for `sample(12, 3, 12)`.
+const leaning_orders: [u8] = embed "golden/leaning-orders.txt"
+
 fn dealt(study: Study, count: Int) -> List<List<Trial>> {
   var dealer = Dealer.new(study), sheets = List<List<Trial>>()
   for _ in 0..count { sheets.push(dealer.deal()) }
@@ -9,6 +12,19 @@ fn dealt(study: Study, count: Int) -> List<List<Trial>> {
 // Every position that an item had on these sheets.
 fn positions_of(item: Int, sheets: [List<Trial>]) -> List<Int> {
   sheets.filter_map(trials => trials.find_where(trial => trial.item == item)).map(at => Int(at))
+}
+
+// How often each condition came straight after each different one on these sheets.
+fn steps_on(sheets: [List<Trial>]) -> Map<(Size, Size), Int> {
+  var steps = Map<(Size, Size), Int>()
+  for trials in sheets {
+    for at in 1..trials.size {
+      step = (trials[at - 1].condition, trials[at].condition)
+      if step.0 != step.1 { steps.increment(step) }
+    }
+  }
+
+  steps
 }
 
 test "each sheet is its form in some order" {
@@ -49,16 +65,9 @@ test "an item doesn't keep its place when the conditions have to take turns" {
 test "after whole rounds, each condition has followed each other about equally often" {
   (items, conditions, length) = each((12, 3, 12), (30, 4, 20), (25, 5, 12), (24, 2, 9))
   study = sample(items, conditions, length, streak: each(1..=3), seed: each(1..=3))
-  var follows = Map<(Size, Size), Int>()
-  for trials in dealt(study, 4 * conditions) {
-    for at in 1..length {
-      step = (trials[at - 1].condition, trials[at].condition)
-      if step.0 != step.1 { follows.increment(step) }
-    }
-  }
-
-  expect follows.size == conditions * (conditions - 1)
-  expect spread(follows.values()) <= 1
+  steps = steps_on(dealt(study, 4 * conditions))
+  expect steps.size == conditions * (conditions - 1)
+  expect spread(steps.values()) <= 1
 }
 
 // For each item, how often it came straight after each condition on these sheets.
@@ -85,4 +94,68 @@ test "in short sessions, each item follows each condition about equally often" {
 test "after 60 long sessions, an item has followed each condition equally often, to within 6" {
   study = sample(12, 3, 12, seed: each(1..=5))
   for counts in follows_on(study, dealt(study, 60)) { expect spread(counts) <= 6 }
+}
+
+// Expects the items' places, the conditions' places and which condition follows which to be even.
+fn expect_even_places(study: Study, sheets: [List<Trial>]) {
+  means = List.filled_by(study.items.size, item => {
+    positions = positions_of(item, sheets)
+    F64(positions.sum()) / F64(positions.size)
+  })
+
+  expect means.all(latest => means.all(earliest => latest - earliest <= F64(study.length) / 30.0))
+
+  conditions = study.conditions.size
+  for at in 0..study.length {
+    counts =
+      List.filled_by(conditions, each => sheets.count(trials => trials[at].condition == each))
+    expect spread(counts.map(count => Int(count))) <= 1
+  }
+
+  steps = steps_on(sheets)
+  expect steps.size == conditions * (conditions - 1)
+  expect spread(steps.values()) <= 6
+}
+
+// A design whose sessions are long enough to have every condition.
+data Design { conditions: Int, more_trials: Int, more_items: Int, streak: Int, seed: u8 }
+  where 2 <= conditions <= 4, 0 <= more_trials <= 6, 0 <= more_items <= 8, 1 <= streak <= 3
+
+test "in any design that has room for it, every order effect evens out" (design: Design) {
+  set_time_limit(120s)
+  conditions = design.conditions
+  length = conditions + design.more_trials
+  items = length + design.more_items
+  study = sample(items, conditions, length, design.streak, design.seed)
+
+  // That's enough for an item to follow a condition 75 times, as in the studies above.
+  sheets = dealt(study, (75 * items).ceil_div(length - 1) * conditions)
+  expect_even_places(study, sheets)
+
+  // README.md gives this limit.
+  if design.streak == 1 and items % length == 0 and length % conditions != 0 { return }
+  for counts in follows_on(study, sheets) { expect is_about_equal(counts) }
+}
+
+// The sheets of a study's forms in turn, with the items in the order that each line gives.
+fn in_orders(study: Study, orders: Str) -> List<List<Trial>> {
+  shape = Shape.of(study)
+  var sheets = List<List<Trial>>()
+  for at, line in orders.lines() {
+    items = line.split(' ').filter_map(word => word.to_int())
+    form = shape.trials(at % shape.block_size())
+    sheets.push(items.filter_map(item => form.first_where(trial => trial.item == item)))
+  }
+
+  sheets
+}
+
+test "new sheets make up for the leaning of an earlier version's, which stop within a round" {
+  study = sample(12, 3, 12)
+  var sheets = in_orders(study, leaning_orders.utf8_lossy()), dealer = Dealer.new(study)
+  expect follows_on(study, sheets).map(counts => spread(counts)).max() == 17
+  for trials in sheets { dealer.record(trials) }
+  while sheets.size < 90 { sheets.push(dealer.deal()) }
+  expect_even_places(study, sheets)
+  for counts in follows_on(study, sheets) { expect spread(counts) <= 6 }
 }

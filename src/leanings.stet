@@ -1,0 +1,126 @@
+// Counts the order effects on the sheets so far, and weighs them against each other.
+//
+// The weights were found by trial, and dealer.tests holds them to the balance that's promised.
+import ./forms { Shape }
+import ./study { Trial }
+import ./tally { Tally }
+
+const quarters = 4
+
+pub type Leanings {
+  shape: Shape,
+  item_lateness: Tally,  // the sum of each item's `lateness`
+  pair_lateness: Tally,  // the same for each item in each condition
+  visits: Tally,         // how often each item came in each quarter of a session
+  follows: Tally,        // how often each item came straight after each condition
+  steps: Tally,          // how often each condition came straight after each different one
+  weights: Weights,
+}
+
+// What each tally's unevenness counts for, where that of `visits` counts for 1.
+data Weights { item_lateness: F64, pair_lateness: F64, follows: F64, steps: F64 }
+
+fn Weights.of(shape: Shape) -> Weights {
+  length = F64(shape.length)
+  Weights {
+    // Lateness grows with the length, which these two divide out. The item as a whole counts for
+    // more, and more still in a longer session, where that leaves room for the other effects.
+    item_lateness: min(2.0 * length, 128.0) / (length * length),
+    pair_lateness: 1.0 / (length * length),
+    follows: 5.0,
+    steps: length * length / 4.0,
+  }
+}
+
+pub fn Leanings.new(shape: Shape) -> Leanings {
+  Leanings {
+    shape,
+    item_lateness: Tally.new(1, shape.items),
+    pair_lateness: Tally.new(1, shape.items * shape.conditions),
+    visits: Tally.new(quarters, shape.items),
+    follows: Tally.new(shape.items, shape.conditions),
+    steps: Tally.new(1, shape.conditions * (shape.conditions - 1)),
+    weights: Weights.of(shape),
+  }
+}
+
+// In some designs not every effect can even out. One that keeps growing would pull ever harder, and
+// unbalance the rest. So these two give way: first an item's lateness within each condition, which
+// isn't promised, and then what an item follows.
+pub fn Leanings.reweigh(edit self) {
+  full = Weights.of(@shape)
+  @weights = Weights {
+    ..full,
+    pair_lateness: full.pair_lateness * easing(@pair_lateness, 8.0 * F64(@shape.length)),
+    follows: full.follows * easing(@follows, 15.0),
+  }
+}
+
+// Once a tally's typical excess is past the limit, this keeps its pull from growing any more.
+fn easing(tally: Tally, limit: F64) -> F64 { limit / max(tally.variance().sqrt(), limit) }
+
+// All of the effects as one number, where lower is more even.
+pub fn Leanings.score(self) -> F64 {
+  // Steps count for more as they get uneven, so they're only ever traded away a little.
+  @weights.steps * @steps.unevenness() * (1.0 + @steps.variance() / 2.0)
+    + @weights.item_lateness * @item_lateness.unevenness()
+    + @weights.pair_lateness * @pair_lateness.unevenness()
+    + @weights.follows * @follows.unevenness()
+    + @visits.unevenness()
+}
+
+// A quick guide to what a trial would add to the score, at this position of a new sheet. It's low
+// if the position is early and the item has tended to come late, or if the item has seldom been in
+// that quarter, or after the condition that the pattern has just before.
+pub fn Leanings.cost(self, trial: Trial, at: Int, pattern: [Size]) -> F64 {
+  leaning = @weights.item_lateness * @item_lateness.excess(0, trial.item)
+    + @weights.pair_lateness * @pair_lateness.excess(0, @pair_index(trial))
+  of_place = leaning * F64(@lateness(at)) + @visits.excess(@quarter(at), trial.item)
+  if at == 0 { return of_place }
+  of_place + @weights.follows * @follows.excess(trial.item, pattern[at - 1])
+}
+
+pub fn Leanings.add(edit self, trials: [Trial]) { @count(trials, 0, trials.size, 1) }
+
+// Takes back a sheet that was added.
+pub fn Leanings.remove(edit self, trials: [Trial]) { @count(trials, 0, trials.size, -1) }
+
+// Swaps two trials of a sheet that was added, and recounts just them and the trials that follow.
+pub fn Leanings.swap(edit self, edit trials: List<Trial>, a: Int, b: Int) {
+  @count_beside(trials, min(a, b), max(a, b), -1)
+  trials.swap(a, b)
+  @count_beside(trials, min(a, b), max(a, b), 1)
+}
+
+fn Leanings.count_beside(edit self, trials: [Trial], low: Int, high: Int, sign: Int) {
+  @count(trials, low, min(low + 2, high), sign)
+  @count(trials, high, min(high + 2, trials.size), sign)
+}
+
+fn Leanings.count(edit self, trials: [Trial], from: Int, to: Int, sign: Int) {
+  for at in from..to {
+    trial = trials[at]
+    @item_lateness.add(0, trial.item, sign * @lateness(at))
+    @pair_lateness.add(0, @pair_index(trial), sign * @lateness(at))
+    @visits.add(@quarter(at), trial.item, sign)
+    if at == 0 { continue }
+
+    before = trials[at - 1].condition
+    @follows.add(trial.item, before, sign)
+    if before != trial.condition { @steps.add(0, @step_index(before, trial.condition), sign) }
+  }
+}
+
+// Twice the distance from the middle of the session, which is negative in the first half.
+fn Leanings.lateness(self, at: Int) -> Int { 2 * at + 1 - @shape.length }
+
+fn Leanings.quarter(self, at: Int) -> Int { at * quarters / @shape.length }
+
+fn Leanings.pair_index(self, trial: Trial) -> Int {
+  trial.item * @shape.conditions + trial.condition
+}
+
+// Repeats have no place in `steps`: fixing their number would let a volunteer guess what's next.
+fn Leanings.step_index(self, from: Size, to: Size) -> Int {
+  from * (@shape.conditions - 1) + if to > from { to - 1 } else { to }
+}

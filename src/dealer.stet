@@ -1,23 +1,29 @@
-// Deals a study's sheets one after another: the next form, in the next pattern of conditions, with
-// its items placed so as to make up for where they came before.
+// Deals a study's sheets one after another: the next form, in an order that makes up for the
+// leanings of the sheets before.
+//
+// It plans a round at a time. In a short session the pattern of conditions all but decides where
+// each item goes and what it follows, so a round's sheets have to be fitted to each other.
 import random
 import ./forms { Shape }
+import ./leanings { Leanings }
 import ./pattern { Patterns }
 import ./study { Study, Trial }
 
 const swaps_per_trial = 20
-const trials_to_try = 100  // in all of the attempts at a round's first sheet
-const quarters = 4
+const trials_to_try = 32      // on the first sheets of all the attempts at a round
+const exchanges_to_try = 480  // in all of those attempts
+
+// A sheet for each condition, with every condition in every position once, or the start of that.
+type Round = List<List<Trial>>
 
 pub type Dealer {
   shape: Shape,
   seed: Int,
+  settled: Size = 0,  // the sheets of the finished rounds, which are all that the next two count
   patterns: Patterns,
-  dealt: Size = 0,
-  last_pattern: List<Size> = [],
-  item_lateness: List<Int>,  // the sum of each item's `lateness` so far
-  pair_lateness: List<Int>,  // the same for each item in each condition
-  visits: List<Int>,         // how often each item came in each quarter of a session
+  leanings: Leanings,
+  begun: Round = [],       // the sheets since then
+  planned: Round? = none,  // the whole of this round, once it's been needed
 }
 
 pub fn Dealer.new(study: Study) -> Dealer {
@@ -26,23 +32,24 @@ pub fn Dealer.new(study: Study) -> Dealer {
     shape,
     seed: study.seed,
     patterns: Patterns.new(shape, study.streak),
-    item_lateness: List.filled(shape.items, 0),
-    pair_lateness: List.filled(shape.items * shape.conditions, 0),
-    visits: List.filled(shape.items * quarters, 0),
+    leanings: Leanings.new(shape),
   }
 }
 
-pub fn Dealer.next_form(self) -> Size { @dealt % @shape.block_size() }
+pub fn Dealer.next_form(self) -> Size { @form_after(@begun) }
+
+fn Dealer.form_after(self, round: Round) -> Size { (@settled + round.size) % @shape.block_size() }
 
 // Returns the trials of the next sheet, in order. They depend only on the study and on the sheets
 // before, so it makes no difference how many are dealt at a time.
 pub fn Dealer.deal(edit self) -> List<Trial> {
-  var rng = random.stream(@seed, @dealt)
-  unordered = @shape.trials(@next_form())
-  trials = if @dealt % @shape.conditions == 0 {
-    @begin_round(unordered, edit rng)
+  if @planned is none { @planned = @plan_round() }
+  trials = if @planned is some(round) and round.starts_with(@begun) {
+    copy round[@begun.size]
   } else {
-    @place(unordered, @patterns.shifted(@last_pattern), edit rng)
+    // An earlier version began this round. Its rounds are all shifts, so more of them finish it.
+    var rng = random.stream(@seed, @settled + @begun.size)
+    @sheet_after(@begun, edit rng)
   }
 
   @record(trials)
@@ -51,31 +58,50 @@ pub fn Dealer.deal(edit self) -> List<Trial> {
 
 // Moves past a sheet. To carry on from an earlier run, give it each sheet that was dealt then.
 pub fn Dealer.record(edit self, trials: [Trial]) {
-  @dealt += 1
-  @last_pattern = trials.map(trial => trial.condition)
-  @patterns.record(@last_pattern)
-  for at, trial in trials {
-    @item_lateness[trial.item] += @lateness(at)
-    @pair_lateness[@pair_index(trial)] += @lateness(at)
-    @visits[@visit_index(trial, at)] += 1
-  }
-}
+  @begun.push(trials.list())
+  if @begun.size < @shape.conditions { return }
 
-// In a short session the pattern all but decides where the items go, so several are tried.
-fn Dealer.begin_round(self, unordered: [Trial], edit rng: random.Rng) -> List<Trial> {
-  var attempts = List<List<Trial>>()
-  for _ in 0..trials_to_try.ceil_div(@shape.length) {
-    pattern = @patterns.fresh(unordered.map(trial => trial.condition), edit rng)
-    attempts.push(@place(unordered, pattern, edit rng))
+  for sheet in @begun {
+    @patterns.record(pattern_of(sheet))
+    @leanings.add(sheet)
   }
 
-  attempts.min_by(trials => @total_cost(trials)) else panic("there's at least one attempt")
+  @leanings.reweigh()
+  @settled += @begun.size
+  @begun = []
+  @planned = none
 }
 
-fn Dealer.total_cost(self, trials: [Trial]) -> i128 {
-  var total = i128(0)
-  for at, trial in trials { total += @cost(trial, at) }
-  total
+// Returns the best of some attempts, and leaves the leanings as they were.
+fn Dealer.plan_round(edit self) -> Round {
+  var rng = random.stream(@seed, @settled), attempts = List<(F64, Round)>()
+  count = trials_to_try.ceil_div(@shape.length)
+  for _ in 0..count {
+    var round: Round = []
+    while round.size < @shape.conditions {
+      trials = @sheet_after(round, edit rng)
+      @leanings.add(trials)
+      round.push(trials)
+    }
+
+    for _ in 0..exchanges_to_try / count { @try_exchange(edit round, edit rng) }
+    score = @leanings.score()
+    for trials in round { @leanings.remove(trials) }
+    attempts.push((score, round))
+  }
+
+  (attempts.min_by(attempt => attempt.0) else panic("there's at least one attempt")).1
+}
+
+fn Dealer.sheet_after(self, round: Round, edit rng: random.Rng) -> List<Trial> {
+  unordered = @shape.trials(@form_after(round))
+  pattern = if round.last() is some(last) {
+    @patterns.shifted(pattern_of(last))
+  } else {
+    @patterns.fresh(pattern_of(unordered), edit rng)
+  }
+
+  @place(unordered, pattern, edit rng)
 }
 
 // Puts each trial in one of the positions that the pattern gives to its condition.
@@ -92,32 +118,50 @@ fn Dealer.place(self, unordered: [Trial], pattern: [Size], edit rng: random.Rng)
     trials.push(unplaced[condition].pop() else panic("a pattern fits its form"))
   }
 
+  var costs = List.filled_by(trials.size, at => @leanings.cost(trials[at], at, pattern))
   for _ in 0..swaps_per_trial * trials.size {
     a = rng.below(trials.size)
     b = rng.choice(positions[pattern[a]]) else panic("a is one of them")
-    if @cost(trials[a], b) + @cost(trials[b], a) < @cost(trials[a], a) + @cost(trials[b], b) {
+    if a == b { continue }
+    cost_at_a = @leanings.cost(trials[b], a, pattern)
+    cost_at_b = @leanings.cost(trials[a], b, pattern)
+    if cost_at_a + cost_at_b < costs[a] + costs[b] {
       trials.swap(a, b)
+      costs[a] = cost_at_a
+      costs[b] = cost_at_b
     }
   }
 
   trials
 }
 
-// How much a trial in this position would add to the order effects so far. It's low if the position
-// is early and the item has tended to come late, or if the item has seldom been in that quarter.
-fn Dealer.cost(self, trial: Trial, at: Int) -> Int {
-  // The item as a whole counts for more, since it's seen more often and can even out sooner.
-  leaning = 3 * @item_lateness[trial.item] + @pair_lateness[@pair_index(trial)]
+// Swaps two positions on some of a round's sheets, unless that breaks the streak or is less even.
+fn Dealer.try_exchange(edit self, edit round: Round, edit rng: random.Rng) {
+  a = rng.below(@shape.length)
+  b = rng.below(@shape.length)
+  if a == b { return }
 
-  // The first term grows with the square of the length, so the second is weighted to match.
-  leaning * @lateness(at) + @visits[@visit_index(trial, at)] * @shape.length * @shape.length
+  chain = chain_from(round, rng.below(round.size), a, b)
+  before = @leanings.score()
+  for sheet in chain { @leanings.swap(edit round[sheet], a, b) }
+  is_kept = @leanings.score() <= before
+    and chain.all(sheet => @patterns.keeps_streak(round[sheet], a, b, trial => trial.condition))
+  if is_kept { return }
+  for sheet in chain { @leanings.swap(edit round[sheet], a, b) }
 }
 
-// Twice the distance from the middle of the session, which is negative in the first half.
-fn Dealer.lateness(self, at: Int) -> Int { 2 * at + 1 - @shape.length }
+// The sheets that have to swap two positions along with the first, for each position to still have
+// every condition once. A swap brings a condition to `a`, so the sheet that has it there swaps too.
+fn chain_from(round: Round, first: Size, a: Int, b: Int) -> List<Size> {
+  var chain: List<Size> = [first], arriving = round[first][b].condition
+  while arriving != round[first][a].condition {
+    next = round.find_where(trials => trials[a].condition == arriving)
+      else panic("a round has every condition in every position")
+    chain.push(next)
+    arriving = round[next][b].condition
+  }
 
-fn Dealer.pair_index(self, trial: Trial) -> Int { trial.item * @shape.conditions + trial.condition }
-
-fn Dealer.visit_index(self, trial: Trial, at: Int) -> Int {
-  trial.item * quarters + at * quarters / @shape.length
+  chain
 }
+
+fn pattern_of(trials: [Trial]) -> List<Size> { trials.map(trial => trial.condition) }

@@ -159,3 +159,30 @@ test "new sheets make up for the leaning of an earlier version's, which stop wit
   expect_even_places(study, sheets)
   for counts in follows_on(study, sheets) { expect spread(counts) <= 6 }
 }
+
+test "a round that an earlier version began is finished the same way, however many are dealt" {
+  study = sample(12, 3, 12)
+  first = in_orders(study, leaning_orders.utf8_lossy())[0]
+  var dealer = Dealer.new(study), resumed = Dealer.new(study)
+  dealer.record(first)
+  resumed.record(first)
+  resumed.record(dealer.deal())
+  expect resumed.deal() == dealer.deal()
+}
+
+// The conditions have to take turns. So some items are in the middle whenever they have one, and at
+// an end whenever they have the other, where they follow nothing half of the time.
+test "a design that leaves no freedom gets its limit, and the other effects still even out" {
+  study = sample(12, 2, 3, streak: 1)
+  sheets = dealt(study, 960)
+  expect_even_places(study, sheets)
+  for counts in follows_on(study, sheets) {
+    expect counts.all(most => counts.all(least => most <= 2 * least + 2))
+  }
+}
+
+test "where some item can never follow some condition, the other effects still even out" {
+  (items, conditions, length) = each((12, 3, 2), (12, 4, 3))
+  study = sample(items, conditions, length)
+  expect_even_places(study, dealt(study, 1200))
+}

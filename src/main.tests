@@ -237,8 +237,8 @@ test "status shows the imbalance, and then its repair" with scenarios {
         an item                                2     2
         a condition                            8     8
         a condition in a position              0     1
-        a condition after a different one      2     3
-        an item's mean position              3.0  11.0
+        a condition after a different one      3     4
+        an item's mean position              3.5  10.0
 
       Run `sessions plan` before the next session.
 

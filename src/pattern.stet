@@ -1,9 +1,9 @@
-// Decides the order of the conditions on a sheet, which is its pattern.
+// Proposes the order of the conditions on a sheet, which is its pattern.
 //
 // Sheets come in rounds, with as many sheets as there are conditions. The first sheet of a round
 // gets a new pattern, and each of the others shifts the one before it around a ring of the
 // conditions. So a round has every condition in every position exactly once, as a Latin square
-// does.
+// does. The dealer starts from such a round, and rearranges it in ways that keep that true.
 import random
 import ./forms { Shape }
 import ./study { Positive }
@@ -16,9 +16,9 @@ pub type Patterns {
   streak: Positive,
   ring: List<Size>,    // the conditions, in the order that they shift
   places: List<Size>,  // where each condition is in the ring
-  // How often one trial's condition is this far around the ring from the one before. A round
-  // spreads each distance evenly over its pairs of conditions, so these stand for what follows
-  // what.
+  // How often one trial's condition is this far around the ring from the one before. A round of
+  // shifts spreads each distance evenly over its pairs of conditions, so these stand for what
+  // follows what.
   distances: List<Int>,
 }
 
@@ -83,7 +83,7 @@ pub fn Patterns.fresh(self, take start: List<Size>, edit rng: random.Rng) -> Lis
 fn Patterns.try_swap(self, edit pattern: List<Size>, a: Int, b: Int) -> Bool {
   if pattern[a] == pattern[b] { return false }
   pattern.swap(a, b)
-  if run_through(pattern, a) <= @streak and run_through(pattern, b) <= @streak { return true }
+  if @keeps_streak(pattern, a, b, condition => condition) { return true }
   pattern.swap(a, b)
   false
 }
@@ -121,11 +121,22 @@ fn Patterns.count_step(self, edit distances: List<Int>, pattern: [Size], at: Int
   }
 }
 
+// Whether a sheet is still within the streak, now that these two trials have been swapped.
+pub fn Patterns.keeps_streak<T>(
+  self,
+  trials: [T],
+  a: Int,
+  b: Int,
+  condition: fn(T) -> Size,
+) -> Bool {
+  run_through(trials, a, condition) <= @streak and run_through(trials, b, condition) <= @streak
+}
+
 // The length of the run of one condition that a trial is in.
-fn run_through(pattern: [Size], at: Int) -> Int {
+fn run_through<T>(trials: [T], at: Int, condition: fn(T) -> Size) -> Int {
   var start = at, end = at + 1
-  while start > 0 and pattern[start - 1] == pattern[at] { start -= 1 }
-  while end < pattern.size and pattern[end] == pattern[at] { end += 1 }
+  while start > 0 and condition(trials[start - 1]) == condition(trials[at]) { start -= 1 }
+  while end < trials.size and condition(trials[end]) == condition(trials[at]) { end += 1 }
   end - start
 }
 

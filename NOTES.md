@@ -1,13 +1,7 @@
 # Notes
 
 ## Open questions
-- **Which "limits on repetition" are meant?** The spec names two: no item twice, and a longest streak
-  of one condition. So the researcher sets one streak, which holds for every condition. There's no
-  limit on pictures or sounds in a row.
-- **Does part of a spoiled session count?** We assume not. A session that's broken off is spoiled,
-  none of its trials count, and another volunteer does the whole sheet.
-- **May a volunteer come twice?** We assume not, even after a spoiled session. The program keeps
-  nothing about people, so it's for the researcher to give each volunteer one sheet.
+None.
 
 ## Rules that must always hold
 1. No volunteer meets the same item twice.
@@ -17,9 +11,17 @@
    that many sheets can be.
 5. Replanning never alters a session that was already run, or a sheet that I've printed.
 6. After sheets are spoiled or skipped, the next ones make up for what's missing.
-7. No item or condition keeps coming early, or late, or after the same condition.
+7. No item or condition keeps coming early, or late, or after the same condition. Each item follows
+   each condition about equally often, or as nearly as the design allows.
 
 ## Other rules
+- One streak holds for every condition. There's no limit on pictures or sounds in a row.
+- A session that's broken off is wholly spoiled: none of its trials count, and another volunteer does
+  the whole sheet.
+- Nobody takes part twice, even after a spoiled session. The program keeps nothing about people, so
+  it's for the researcher to give each volunteer one sheet.
+- What an item follows is the condition of the trial just before it, even if that's its own. The
+  first trial of a sheet follows nothing.
 - Rules 4 and 7 assume that a spoiled sheet is replaced before the sheets after it are run.
   Otherwise the gap stays until its replacement is run.
 - `start` copies the design into the book, so later edits to the design change nothing. It never

@@ -82,5 +82,27 @@ dealing always passes this check is only tested.
 - Which condition follows which, and how early or late each item comes, even out as sheets add up.
   Each sheet and condition gets about its share of pictures and sounds. These are close and not
   exact, and `status` shows how close the first two are.
+- Each item follows each condition about equally often, within the limit below. In the forest study,
+  an item's counts differ by at most 6 after 60 sheets. If the sheets in a book lean, new ones make up
+  for it, which in short sessions can take twice as many again.
 - Reading the design, refusing a name that's listed twice, and all that's printed or exported.
 - A change to the book is saved whole or not at all, even in a power cut or with two commands at once.
+
+### Where a design leaves too little freedom
+
+What an item follows evens out in most designs: by the time that it has followed each condition about
+75 times, its largest count is at most 1.3 times its smallest. With six conditions or more, that can
+take a few times as long. But in two kinds of design, the forms can force a leaning that more
+volunteers won't cure:
+
+- **A session has fewer trials than there are conditions.** An item may then never follow some
+  condition, because none of its sheets has another trial in it. With 12 items, that happens with 3
+  conditions at length 2, and with 4 conditions at length 3. If the length is at most half the number
+  of conditions, some conditions never meet, so they can't follow each other either.
+- **The streak is 1, and the length divides the number of items** but isn't a multiple of the number
+  of conditions. With 12 items, an item follows one condition twice as often as another with 2
+  conditions at length 3, and about 1.3 times as often with 3 conditions at length 4.
+
+There the program comes as close as its search can, while still keeping the other effects even. That
+isn't proved to be the closest possible. To stay clear of the limit, make the length a multiple of the
+number of conditions.

@@ -1,3 +1,4 @@
+import ./orders { expect_even_places, follows_on, is_about_equal, positions_of, steps_on }
 import ./samples { sample, spread }
 
 // The items on each of 61 sheets that the first version dealt for `sample(12, 3, 12)`.
@@ -7,24 +8,6 @@ fn dealt(study: Study, count: Int) -> List<List<Trial>> {
   var dealer = Dealer.new(study), sheets = List<List<Trial>>()
   for _ in 0..count { sheets.push(dealer.deal()) }
   sheets
-}
-
-// Every position that an item had on these sheets.
-fn positions_of(item: Int, sheets: [List<Trial>]) -> List<Int> {
-  sheets.filter_map(trials => trials.find_where(trial => trial.item == item)).map(at => Int(at))
-}
-
-// How often each condition came straight after each different one on these sheets.
-fn steps_on(sheets: [List<Trial>]) -> Map<(Size, Size), Int> {
-  var steps = Map<(Size, Size), Int>()
-  for trials in sheets {
-    for at in 1..trials.size {
-      step = (trials[at - 1].condition, trials[at].condition)
-      if step.0 != step.1 { steps.increment(step) }
-    }
-  }
-
-  steps
 }
 
 test "each sheet is its form in some order" {
@@ -70,21 +53,6 @@ test "after whole rounds, each condition has followed each other about equally o
   expect spread(steps.values()) <= 1
 }
 
-// For each item, how often it came straight after each condition on these sheets.
-fn follows_on(study: Study, sheets: [List<Trial>]) -> List<List<Int>> {
-  var follows = List.filled(study.items.size, List.filled(study.conditions.size, 0))
-  for trials in sheets {
-    for at in 1..trials.size { follows[trials[at].item][trials[at - 1].condition] += 1 }
-  }
-
-  follows
-}
-
-// Whether the largest count is at most 1.3 times the smallest.
-fn is_about_equal(counts: [Int]) -> Bool {
-  counts.all(most => counts.all(least => most * 10 <= least * 13))
-}
-
 test "in short sessions, each item follows each condition about equally often" {
   (items, conditions, length, count) = each((12, 3, 4, 900), (24, 4, 6, 960), (40, 4, 10, 960))
   study = sample(items, conditions, length)
@@ -94,27 +62,6 @@ test "in short sessions, each item follows each condition about equally often" {
 test "after 60 long sessions, an item has followed each condition equally often, to within 6" {
   study = sample(12, 3, 12, seed: each(1..=5))
   for counts in follows_on(study, dealt(study, 60)) { expect spread(counts) <= 6 }
-}
-
-// Expects the items' places, the conditions' places and which condition follows which to be even.
-fn expect_even_places(study: Study, sheets: [List<Trial>]) {
-  means = List.filled_by(study.items.size, item => {
-    positions = positions_of(item, sheets)
-    F64(positions.sum()) / F64(positions.size)
-  })
-
-  expect means.all(latest => means.all(earliest => latest - earliest <= F64(study.length) / 30.0))
-
-  conditions = study.conditions.size
-  for at in 0..study.length {
-    counts =
-      List.filled_by(conditions, each => sheets.count(trials => trials[at].condition == each))
-    expect spread(counts.map(count => Int(count))) <= 1
-  }
-
-  steps = steps_on(sheets)
-  expect steps.size == conditions * (conditions - 1)
-  expect spread(steps.values()) <= 6
 }
 
 // A design whose sessions are long enough to have every condition.

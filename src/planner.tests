@@ -1,6 +1,8 @@
+import random
 import ./book { Outcome }
+import ./orders { expect_even_places, follows_on, is_about_equal }
 import ./samples { sample, spread }
-import ./study { Trial }
+import ./study { Study, Trial }
 
 // Its blocks have four sheets.
 fn planned(count: Positive) -> Book {
@@ -138,3 +140,64 @@ test "however few come and whichever are spoiled, following the plan keeps count
     }
   }
 }
+
+fn done_sheets(book: Book) -> List<List<Trial>> {
+  book.sheets.filter(sheet => sheet.outcome is :done).map(sheet => sheet.trials)
+}
+
+// What goes wrong, besides spoiled sessions.
+type Trouble = nothing_else | skipped_sheets | mistaken_marks
+
+// Completes this many sessions, in days of up to `most_a_day`. Each day's sheets are run as they
+// were printed, and one in four is spoiled, even if it's a copy.
+fn field_trip(study: Study, sessions: Int, most_a_day: Int, trouble: Trouble) -> Book {
+  var book = Book.new(study), rng = random.new(study.seed)
+  while book.numbers_with(:done).size < sessions {
+    count = min(1 + rng.below(most_a_day), sessions - book.numbers_with(:done).size)
+    plan(edit book, count)
+    for number in run_order(book)[..count] {
+      if trouble is :skipped_sheets and rng.below(5) == 0 { continue }
+      book.mark(number, if rng.below(4) == 0 { :spoiled } else { :done })
+    }
+
+    // A spoiled sheet turns out to be good, so the same order may count twice.
+    if trouble is :mistaken_marks and rng.below(4) == 0 {
+      if rng.choice(book.numbers_with(:spoiled)) is some(number) { book.mark(number, :done) }
+    }
+  }
+
+  book
+}
+
+test "in short sessions that were spoiled and replanned, what an item follows still evens out" {
+  set_time_limit(120s)
+  (items, conditions, length, sessions) = each((12, 3, 4, 900), (24, 4, 6, 960))
+  study = sample(items, conditions, length)
+  book = field_trip(study, sessions, 40, each(Trouble.all))
+  expect book.sheets.count(sheet => sheet.copy_of is not none) > sessions / 5
+  for counts in follows_on(study, done_sheets(book)) { expect is_about_equal(counts) }
+}
+
+test "after 60 long sessions and others that were spoiled, every order effect is even" {
+  study = sample(12, 3, 12, seed: each(1..=5))
+  book = field_trip(study, 60, each(1, 8), each(Trouble.nothing_else, Trouble.skipped_sheets))
+  expect book.sheets.count(sheet => sheet.copy_of is not none) >= 10
+  expect_even_places(study, done_sheets(book))
+  for counts in follows_on(study, done_sheets(book)) { expect spread(counts) <= 6 }
+}
+
+test "spoiled and skipped sheets leave no trace: the completed ones are those of a smooth trip" (
+  items: Small,
+  conditions: Small,
+  length: Small,
+  streak: Small,
+  seed: u8,
+) {
+  var smooth = Book.new(Study { ..small_book(items, conditions, length, streak).study, seed })
+  troubled = field_trip(smooth.study, 20, 6, :skipped_sheets)
+  plan(edit smooth, 20)
+  mark_all(edit smooth, run_order(smooth), :done)
+  expect in_any_order(done_sheets(troubled)) == in_any_order(done_sheets(smooth))
+}
+
+fn in_any_order(sheets: [List<Trial>]) -> List<Text> { sheets.map(trials => "{trials}").sorted() }

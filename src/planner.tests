@@ -201,3 +201,19 @@ test "spoiled and skipped sheets leave no trace: the completed ones are those of
 }
 
 fn in_any_order(sheets: [List<Trial>]) -> List<Text> { sheets.map(trials => "{trials}").sorted() }
+
+// Dealing isn't proved to keep the streak. If it didn't, `plan` would panic and save nothing.
+test "every small design can be dealt, even with one condition or more conditions than trials" {
+  set_time_limit(120s)
+  conditions = each(1..=7)
+  for items in 1..=9 {
+    for length in 1..=items {
+      for streak in [1, 2, Int.max_value()] {
+        if conditions == 1 and streak < length { continue }
+        var book = Book.new(sample(items, conditions, length, streak, seed: length - items))
+        plan(edit book, 2 * conditions + 1)
+        expect run_order(book).size == 2 * conditions + 1
+      }
+    }
+  }
+}

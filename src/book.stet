@@ -83,6 +83,11 @@ pub fn Book.add(edit self, take sheet: Sheet) -> Positive {
 pub fn Book.mark(edit self, number: Positive, outcome: Outcome) {
   require number <= @sheets.size
 
+  // That sheet gets the mark, and every other keeps its own.
+  claim @sheets.size == (old @sheets).size and every at, sheet in old @sheets {
+    @sheets[at].outcome == if at + 1 == number { outcome } else { sheet.outcome }
+  }
+
   @sheets[number - 1].outcome = outcome
 }
 

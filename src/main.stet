@@ -2,7 +2,7 @@
 import cli
 import io
 import system
-import ./book { Book, Outcome }
+import ./book { Book, Outcome, Sheet }
 import ./design
 import ./export
 import ./mix
@@ -87,6 +87,27 @@ fn plan(edit book: Book, count: Positive?) -> Text {
 }
 
 fn mark(edit book: Book, words: [Text], outcome: Outcome) -> Text {
+  // The sheets that were named get the mark, and nothing else changes. Reading their numbers is
+  // only tested.
+  claim book.study == old book.study and book.sheets.size == (old book.sheets).size
+  claim if succeeds {
+    sheet_numbers(old book, words) returns named and every at, sheet in old book.sheets {
+      book.sheets[at] == if named.has(at + 1) { Sheet { ..sheet, outcome } } else { sheet }
+    }
+  }
+
+  // A session that was done is never spoiled in one step, or the other way around.
+  claim every at, sheet in old book.sheets {
+    sheet.outcome is :waiting or outcome is :waiting or book.sheets[at] == sheet
+  }
+
+  // A refusal marks nothing, and waiting sheets can always be marked.
+  claim if fails { book.sheets == old book.sheets }
+  claim if sheet_numbers(old book, words) returns named
+      and every number in named { (old book).sheets.get(number - 1)?.outcome is some(:waiting) } {
+    succeeds
+  }
+
   chosen = sheet_numbers(book, words)
   for number in chosen {
     // A second, different mark is more likely to be a mistyped number than a change of mind.

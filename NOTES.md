@@ -42,6 +42,7 @@ None.
   It's empty for a sheet that isn't in a complete block.
 - The export gives names exactly as they were typed, even if a spreadsheet would take one, such as
   "+6 dB", for a formula.
-- A book whose trials break the rules, as after an edit by hand, is refused and left as it is.
+- A book whose trials break the rules, or that has a name twice, as after an edit by hand, is
+  refused and left as it is.
 - The exit code is 1 for a refusal or a file that can't be read or saved, 2 for a wrong command line,
   and 3 if the work was done but its output couldn't be written.

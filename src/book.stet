@@ -1,7 +1,7 @@
 // A study with every sheet that has been dealt for it. Sheets are numbered from 1 as they're added.
 // None is ever removed or rewritten, since it may be on paper, or have been run but not yet marked.
 import ./forms { Shape }
-import ./study { Positive, Study, Trial }
+import ./study { Positive, Study, Trial, has_distinct_names, key_of }
 
 pub type Outcome = waiting | done | spoiled
 
@@ -16,8 +16,9 @@ pub data Sheet {
 pub type Book { pub readonly study: Study, pub readonly sheets: List<Sheet> }
   // Each sheet has just the trials of its form.
   claim every sheet in @sheets { has_its_form(@study, sheet) }
-  // No volunteer meets the same item twice.
+  // No volunteer meets the same item twice, by its place in the list or by its name.
   claim every sheet in @sheets { sheet.trials.all_distinct(trial => trial.item) }
+  claim has_distinct_names(@study)
   // No condition runs longer than the streak.
   claim every sheet in @sheets { has_no_long_run(sheet.trials, @study.streak) }
   // Nothing changes the study or a sheet's trials, or takes a sheet away.
@@ -39,13 +40,33 @@ pub spec fn has_no_long_run(trials: [Trial], streak: Positive) -> Bool {
   }
 }
 
+// No two lines of a sheet have the same name.
+pub proof fn no_name_is_met_twice(book: Book, sheet: Sheet) {
+  require book.sheets.has(sheet)
+  claim every trial in sheet.trials { trial.item < book.study.items.size }
+  claim every at, trial in sheet.trials {
+    every earlier in sheet.trials[..at] {
+      key_of(book.study.items[earlier.item].name) != key_of(book.study.items[trial.item].name)
+    }
+  }
+}
+
 // A saved sheet isn't one that this program could have dealt.
 pub data DamagedSheet { number: Int }
 
-pub fn Book.new(take study: Study) -> Book { Book { study, sheets: [] } }
+// A saved study lists an item or a condition twice.
+pub data RepeatedName {}
 
-// Puts a saved book together again, checking each sheet.
+pub fn Book.new(take study: Study) -> Book {
+  proved require has_distinct_names(study)
+
+  Book { study, sheets: [] }
+}
+
+// Puts a saved book together again, checking its names and each sheet.
 pub fn Book.restore(take study: Study, take sheets: List<Sheet>) -> Book {
+  if study.repeats_a_name() { fail RepeatedName {} }
+
   block_size = Shape.of(study).block_size()
   var book = Book.new(study), originals = 0
   for sheet in take sheets {

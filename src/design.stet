@@ -1,6 +1,6 @@
 // Reads the design file that a researcher writes. examples/forest.txt is one.
 import unicode
-import ./study { Item, Positive, Study }
+import ./study { Item, Positive, Study, has_distinct_names, key_of }
 
 // A mistake in a design. One that's about the whole file has no line.
 pub data Mistake { line: Int? = none, message: Text }
@@ -23,8 +23,14 @@ type Draft {
   item_lines: Map<Text, Int> = Map(),
   condition_lines: Map<Text, Int> = Map(),
 }
+  claim @items.all_distinct(item => key_of(item.name))
+  claim @conditions.all_distinct(name => key_of(name))
+  claim every item in @items { @item_lines.has(unicode.name_key(item.name)) }
+  claim every name in @conditions { @condition_lines.has(unicode.name_key(name)) }
 
 pub fn parse(text: Str) -> Study {
+  claim if succeeds { has_distinct_names(result) }
+
   var draft = Draft {}
   for index, line in text.trim_prefix("\u{feff}").lines() {
     draft.read_line(unicode.trim(line), index + 1)

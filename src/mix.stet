@@ -8,6 +8,10 @@ import ./study { Item, Study }
 // picture would be in one and every sound in the other. So the items are laid out in rows, with a
 // column for each condition. Each row gets its share of the sounds, and the columns take turns.
 pub fn mixed(study: Study) -> Study {
+  // Only the order of the items changes. None is lost or repeated.
+  claim is_permutation(result.items, study.items)
+    and result == Study { ..study, items: result.items }
+
   var rng = random.new(study.seed)
   var pictures = study.items.filter(item => item.kind is :picture)
   var sounds = study.items.filter(item => item.kind is :sound)
@@ -19,10 +23,14 @@ pub fn mixed(study: Study) -> Study {
   sound_count = sounds.size
   var items = List<Item>()
   while items.size < total {
+    invariant is_permutation(items + pictures + sounds, study.items)
+
     width = min(columns, total - items.size)
     sounds_before = sound_count - sounds.size
     share = sound_count * (items.size + width) / total - sounds_before
     for column in 0..width {
+      invariant is_permutation(items + pictures + sounds, study.items)
+
       edit pile = if (column - sounds_before).floor_mod(width) < share { sounds } else { pictures }
       items.push(pile.pop() else panic("the shares add up to the piles"))
     }

@@ -1,6 +1,6 @@
 // The form that a book is saved in, which is JSON.
 import json { Json }
-import ./book { Book, Sheet }
+import ./book { Book, DamagedSheet, RepeatedName, Sheet }
 import ./study { Study }
 
 data SavedBook { study: Study, sheets: List<Sheet> }
@@ -14,7 +14,12 @@ pub fn encode(book: Book) -> Text {
 
 pub fn decode(bytes: [u8]) -> Book {
   saved = json.decode_saved<SavedBook>(bytes) catch e { fail Unreadable { reason: "{e}" } }
-  Book.restore(saved.study, saved.sheets) catch damaged {
-    fail Unreadable { reason: "sheet {damaged.number} has been altered" }
+  Book.restore(saved.study, saved.sheets) catch damage {
+    fail Unreadable {
+      reason: match damage {
+        DamagedSheet(sheet) => "sheet {sheet.number} has been altered"
+        RepeatedName(_) => "two items or two conditions have the same name"
+      },
+    }
   }
 }

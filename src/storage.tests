@@ -29,3 +29,21 @@ test "a damaged book is read or refused, without a panic" (position: u16, new_by
   if new_byte is some(byte) { bytes[at] = byte } else { bytes.truncate(at) }
   _ = decode(bytes) catch _ { return }
 }
+
+test "a book is refused if a name was edited to match another, however it's typed" {
+  saved = encode(small_book())
+  (from, to) = each(
+    ("item 3", "item 0"),
+    ("item 3", "ITEM 2"),
+    ("item 0", "item 1 "),
+    ("condition 1", "Condition 0"),
+  )
+  expect decode(saved.replace(from, to)) fails Unreadable {
+    reason: "two items or two conditions have the same name",
+  }
+}
+
+test "a name may be corrected by hand, and an item may share a condition's name" {
+  name = each("item 9", "condition 0")
+  expect decode(encode(small_book()).replace("item 3", name)).study.items[3].name == name
+}

@@ -11,30 +11,38 @@ pub spec fn is_done_with(book: Book, number: Int, form: Int) -> Bool {
 
 // For each form, its completed sheets. A copy stands where its original would have.
 fn done_by_form(book: Book) -> List<List<Positive>> {
-  claim result.size == Shape.of(book.study).block_size()
+  claim result.size == book.form_count()
   claim every form, numbers in result {
     every number in numbers { is_done_with(book, number, form) }
   }
 
-  var by_form = List.filled(Shape.of(book.study).block_size(), List<Positive>())
-  done = book.numbers_with(:done)
-  for number in done.sorted_by(number => book.sheets[number - 1].copy_of else number) {
-    invariant every form, numbers in by_form {
-      every each in numbers { is_done_with(book, each, form) }
-    }
-
-    by_form[book.sheets[number - 1].form].push(number)
+  claim every form, numbers in result {
+    numbers.size == book.done_count(form) and numbers.all_distinct(number => number)
   }
 
-  by_form
+  book.by_form(book.numbers_with(:done))
 }
 
 // The first block is the first completed sheet of every form, and so on while no form runs out.
 pub fn complete_blocks(book: Book) -> List<List<Positive>> {
   claim every block in result {
-    block.size == Shape.of(book.study).block_size()
+    block.size == book.form_count()
       and every form, number in block { is_done_with(book, number, form) }
   }
+
+  // No sheet is counted twice, in one block or in two.
+  claim every i, block in result {
+    every j, other in result {
+      every form, number in block {
+        every other_form, other_number in other {
+          number != other_number or (i == j and form == other_form)
+        }
+      }
+    }
+  }
+
+  // None is missed: these blocks use up the completed sheets of some form.
+  claim any form in 0..book.form_count() { book.done_count(form) == result.size }
 
   by_form = done_by_form(book)
   count = by_form.map(sheets => sheets.size).min() else panic("a block has at least one form")
@@ -75,7 +83,7 @@ pub proof fn stopping_early_is_fair(
   a: Trial,
   b: Trial,
 ) {
-  require forms == Shape.of(book.study).block_size(), is_in_study(book, a), is_in_study(book, b)
+  require forms == book.form_count(), is_in_study(book, a), is_in_study(book, b)
   require every at, number in numbers { is_done_with(book, number, at % forms) }
   claim times_on(book, numbers, a) <= times_on(book, numbers, b) + 1
 

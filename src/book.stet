@@ -40,6 +40,32 @@ pub spec fn has_no_long_run(trials: [Trial], streak: Positive) -> Bool {
   }
 }
 
+pub spec fn Book.form_count(self) -> Int { Shape.of(@study).form_count() }
+
+pub spec fn Book.has_form(self, number: Int, form: Int) -> Bool {
+  1 <= number <= @sheets.size and @sheets[number - 1].form == form
+}
+
+// Where a sheet stands among those of its form. A copy stands where its original would have.
+pub spec fn Book.place(self, number: Int) -> Int {
+  if @sheets.get(number - 1) is some(sheet) and sheet.copy_of is some(original) {
+    original
+  } else {
+    number
+  }
+}
+
+pub spec fn Book.is_in_place_order(self, numbers: [Positive]) -> Bool {
+  every later in 0..numbers.size {
+    every earlier in 0..later { @place(numbers[earlier]) <= @place(numbers[later]) }
+  }
+}
+
+// How many sheets of a form have been completed.
+pub spec fn Book.done_count(self, form: Int) -> Int {
+  @sheets.count(sheet => sheet.outcome == :done and sheet.form == form)
+}
+
 // No two lines of a sheet have the same name.
 pub proof fn no_name_is_met_twice(book: Book, sheet: Sheet) {
   require book.sheets.has(sheet)
@@ -117,12 +143,43 @@ pub fn Book.numbers_with(self, outcome: Outcome) -> List<Positive> {
     number <= @sheets.size and @sheets[number - 1].outcome == outcome
   }
 
+  claim every at, sheet in @sheets { sheet.outcome != outcome or result.has(at + 1) }
+  claim result.all_distinct(number => number)
+  claim every form in 0..@form_count() {
+    result.count(number => @has_form(number, form))
+      == @sheets.count(sheet => sheet.outcome == outcome and sheet.form == form)
+  }
+
   var numbers = List<Positive>()
   for at, sheet in @sheets {
     if sheet.outcome == outcome { numbers.push(at + 1) }
   }
 
   numbers
+}
+
+// Sorts sheets by their forms, and each form's by when they were first dealt.
+pub fn Book.by_form(self, numbers: [Positive]) -> List<List<Positive>> {
+  proved require numbers.all_distinct(number => number)
+  claim result.size == @form_count()
+  claim every form, group in result {
+    is_permutation(group, numbers.filter(number => @has_form(number, form)))
+      and group.size == numbers.count(number => @has_form(number, form))
+      and group.all_distinct(number => number)
+      and @is_in_place_order(group)
+  }
+
+  var groups = List.filled(Shape.of(@study).block_size(), List<Positive>())
+  in_order = numbers.sorted_by(number => @sheets[number - 1].copy_of else number)
+  for at, number in in_order {
+    invariant every form, group in groups {
+      group == in_order[..at].filter(each => @has_form(each, form))
+    }
+
+    groups[@sheets[number - 1].form].push(number)
+  }
+
+  groups
 }
 
 // Whether a sheet has just the trials of its form, in an order that keeps the streak.

@@ -12,6 +12,9 @@ pub data Shape { items: Size, conditions: Size, length: Size }
   where 1 <= length <= items, conditions >= 1
 
 pub fn Shape.of(study: Study) -> Shape {
+  claim result.items == study.items.size and result.conditions == study.conditions.size
+  claim result.length == study.length
+
   Shape { items: study.items.size, conditions: study.conditions.size, length: study.length }
 }
 
@@ -19,9 +22,30 @@ fn Shape.pairs(self) -> Int { @items * @conditions }
 
 // The fewest sheets that can have every item in every condition equally often.
 pub fn Shape.block_size(self) -> Int {
-  claim result >= 1 and result * @length % (@items * @conditions) == 0
+  claim result == @form_count() by { block_is_fewest(self) }
 
   @pairs() / @pairs().gcd(@length)
+}
+
+// The same number, found by trying each in turn.
+pub spec fn Shape.form_count(self) -> Int {
+  opaque
+
+  claim result >= 1 and @can_be_exact(result)
+  claim every fewer in 1..result { not @can_be_exact(fewer) }
+
+  pairs = @items * @conditions
+  for sheets in 1..pairs {
+    invariant every fewer in 1..sheets { not @can_be_exact(fewer) }
+
+    if @can_be_exact(sheets) { return sheets }
+  }
+
+  pairs
+}
+
+pub spec fn Shape.can_be_exact(self, sheets: Int) -> Bool {
+  sheets * @length % (@items * @conditions) == 0
 }
 
 // How often a block has each item in each condition.

@@ -21,8 +21,8 @@ proof fn combination_divides(a: Int, b: Int) {
 }
 
 // A number that both divide is a multiple of their least common multiple.
-proof fn common_multiple(a: Size, b: Size, p: Int, q: Int) {
-  require a >= 1, b >= 1, p >= 0, a * p == b * q
+proof fn common_multiple(a: Int, b: Int, p: Int, q: Int) {
+  require 1 <= a <= Int.max_value(), 1 <= b <= Int.max_value(), p >= 0, a * p == b * q
   claim p % (b / a.gcd(b)) == 0
 
   combination_divides(a, b)
@@ -31,6 +31,19 @@ proof fn common_multiple(a: Size, b: Size, p: Int, q: Int) {
   (x, y) = bezout(a, b)
   k = d / g
   prove p == b / d * (k * (q * x + p * y))
+}
+
+proof fn block_is_fewest(shape: Shape) {
+  spec pairs = shape.items * shape.conditions
+
+  require pairs <= Int.max_value()
+
+  claim pairs / pairs.gcd(shape.length) == shape.form_count()
+
+  forms = shape.form_count()
+  prove pairs.gcd(shape.length) == shape.length.gcd(pairs)
+  common_multiple(shape.length, pairs, forms, forms * shape.length / pairs)
+  prove shape.can_be_exact(pairs / pairs.gcd(shape.length))
 }
 
 spec fn Shape.exact_cycle(self) -> Int { @items * (@conditions / @items.gcd(@conditions)) }

@@ -30,7 +30,8 @@ pub type Book { pub readonly study: Study, pub readonly sheets: List<Sheet> }
 
 pub spec fn has_its_form(study: Study, sheet: Sheet) -> Bool {
   first = sheet.form * study.length
-  is_permutation(sheet.trials, Shape.of(study).walk(first, first + study.length))
+  sheet.form < Shape.of(study).form_count()
+    and is_permutation(sheet.trials, Shape.of(study).walk(first, first + study.length))
 }
 
 // Any stretch of trials that's longer than the streak has two different conditions in it.

@@ -78,10 +78,10 @@ pub fn Shape.trials(self, form: Size) -> List<Trial> {
 }
 
 // How often a trial comes on this many sheets, when they take the first `forms` forms in turn.
-pub spec fn Shape.times_in_turn(self, forms: Positive, sheets: Int, trial: Trial) -> Int {
+pub spec fn Shape.times_in_turn(self, forms: Int, sheets: Int, trial: Trial) -> Int {
   decreases sheets
 
-  if sheets <= 0 { return 0 }
+  if sheets <= 0 or forms <= 0 { return 0 }
   first = (sheets - 1) % forms * @length
   @times_in_turn(forms, sheets - 1, trial) + @walk(first, first + @length).count_of(trial)
 }
@@ -92,8 +92,8 @@ pub spec fn Shape.is_fair(self, count: Int, sheets: Int) -> Bool {
   (count - 1) * (@items * @conditions) < sheets * @length < (count + 1) * (@items * @conditions)
 }
 
-pub proof fn forms_in_turn_are_fair(shape: Shape, forms: Positive, sheets: Int, trial: Trial) {
-  require sheets >= 0, forms * shape.length % (shape.items * shape.conditions) == 0
+pub proof fn forms_in_turn_are_fair(shape: Shape, forms: Int, sheets: Int, trial: Trial) {
+  require forms >= 1, sheets >= 0, forms * shape.length % (shape.items * shape.conditions) == 0
   require trial.item < shape.items, trial.condition < shape.conditions
   claim shape.is_fair(shape.times_in_turn(forms, sheets, trial), sheets)
 

@@ -105,7 +105,7 @@ proof fn pairs_differ(shape: Shape, lap: Int, a: Int, b: Int) {
   }
 }
 
-proof fn walks_join(shape: Shape, from: Int, middle: Int, to: Int, trial: Trial) {
+pub proof fn walks_join(shape: Shape, from: Int, middle: Int, to: Int, trial: Trial) {
   require from <= middle <= to
   claim shape.walk(from, to).count_of(trial)
     == shape.walk(from, middle).count_of(trial) + shape.walk(middle, to).count_of(trial)
@@ -171,8 +171,8 @@ proof fn walk_is_fair(shape: Shape, steps: Int, trial: Trial) {
   walks_join(shape, 0, laps * pairs, steps, trial)
 }
 
-proof fn times_by_blocks(shape: Shape, forms: Positive, sheets: Int, trial: Trial) {
-  require sheets >= 0
+pub proof fn times_by_blocks(shape: Shape, forms: Int, sheets: Int, trial: Trial) {
+  require forms >= 1, sheets >= 0
   decreases sheets
   claim shape.times_in_turn(forms, sheets, trial)
     == sheets / forms * shape.walk(0, forms * shape.length).count_of(trial)

@@ -1,0 +1,74 @@
+// Why the number of completed sheets of each form decides how often each trial has been run.
+part of balance
+
+// How many forms at the start, among the first `end`, have been done more often than the last form.
+spec fn forms_ahead(book: Book, end: Int) -> Int {
+  decreases end
+  claim 0 <= result <= max(end, 0)
+  claim result == 0 or book.done_count(result - 1) > book.done_count(book.form_count() - 1)
+  claim every form in result..end {
+    book.done_count(form) <= book.done_count(book.form_count() - 1)
+  }
+
+  if end <= 0 { return 0 }
+  is_ahead = book.done_count(end - 1) > book.done_count(book.form_count() - 1)
+  if is_ahead { end } else { forms_ahead(book, end - 1) }
+}
+
+// How often a trial comes on the completed sheets of the forms before `end`.
+spec fn times_below(sheets: [Sheet], end: Int, trial: Trial) -> Int {
+  sheets.sum(sheet => if sheet.outcome == :done and sheet.form < end {
+    sheet.trials.count_of(trial)
+  } else {
+    0
+  })
+}
+
+proof fn one_more_form(sheets: [Sheet], form: Int, each: Int, trial: Trial) {
+  require every sheet in sheets { sheet.form != form or sheet.trials.count_of(trial) == each }
+  decreases sheets.size
+  claim times_below(sheets, form + 1, trial)
+    == times_below(sheets, form, trial)
+      + sheets.count(sheet => sheet.outcome == :done and sheet.form == form) * each
+
+  if sheets.size > 0 { one_more_form(sheets[..sheets.size - 1], form, each, trial) }
+}
+
+// Every form has been done `blocks` times, and the first `ahead` of them once more.
+spec fn has_counts(book: Book, blocks: Int, ahead: Int) -> Bool {
+  0 <= ahead < book.form_count()
+    and every form in 0..book.form_count() { book.done_count(form) == blocks + Int(form < ahead) }
+}
+
+proof fn below_by_counts(book: Book, blocks: Int, ahead: Int, end: Int, trial: Trial) {
+  require has_counts(book, blocks, ahead), 0 <= end <= book.form_count()
+  decreases end
+
+  spec shape = Shape.of(book.study)
+  claim times_below(book.sheets, end, trial)
+    == blocks * shape.walk(0, end * shape.length).count_of(trial)
+      + shape.walk(0, min(end, ahead) * shape.length).count_of(trial)
+
+  if end > 0 {
+    first = (end - 1) * shape.length
+    on_form = shape.walk(first, first + shape.length).count_of(trial)
+    below_by_counts(book, blocks, ahead, end - 1, trial)
+    one_more_form(book.sheets, end - 1, on_form, trial)
+    walks_join(shape, 0, first, first + shape.length, trial)
+  }
+}
+
+proof fn completed_by_counts(book: Book, blocks: Int, ahead: Int, trial: Trial) {
+  require has_counts(book, blocks, ahead)
+
+  spec forms = book.form_count()
+  claim blocks >= 0
+  claim times_completed(book, trial)
+    == Shape.of(book.study).times_in_turn(forms, blocks * forms + ahead, trial)
+
+  prove book.done_count(forms - 1) == blocks
+  below_by_counts(book, blocks, ahead, forms, trial)
+  prove times_completed(book, trial) == times_below(book.sheets, forms, trial)
+  times_by_blocks(Shape.of(book.study), forms, blocks * forms + ahead, trial)
+  division_is_unique(blocks * forms + ahead, forms, blocks, ahead)
+}

@@ -21,6 +21,8 @@ pub type Book { pub readonly study: Study, pub readonly sheets: List<Sheet> }
   claim has_distinct_names(@study)
   // No condition runs longer than the streak.
   claim every sheet in @sheets { has_no_long_run(sheet.trials, @study.streak) }
+  // The originals take the forms in turn, and a copy has the very trials of an earlier original.
+  claim every at, sheet in @sheets { can_follow(@study, @sheets[..at], sheet) }
   // Nothing changes the study or a sheet's trials, or takes a sheet away.
   claim every method {
     @study == old @study and @sheets.size >= (old @sheets).size and every at, sheet in old @sheets {
@@ -32,6 +34,20 @@ pub spec fn has_its_form(study: Study, sheet: Sheet) -> Bool {
   first = sheet.form * study.length
   sheet.form < Shape.of(study).form_count()
     and is_permutation(sheet.trials, Shape.of(study).walk(first, first + study.length))
+}
+
+pub spec fn originals_in(sheets: [Sheet]) -> Int { sheets.count(sheet => sheet.copy_of is none) }
+
+// Whether a sheet could be the next to be added after these.
+pub spec fn can_follow(study: Study, earlier: [Sheet], sheet: Sheet) -> Bool {
+  if sheet.copy_of is some(number) {
+    earlier.get(number - 1) is some(original)
+      and original.copy_of is none
+      and original.form == sheet.form
+      and original.trials == sheet.trials
+  } else {
+    sheet.form == originals_in(earlier) % Shape.of(study).form_count()
+  }
 }
 
 // Any stretch of trials that's longer than the streak has two different conditions in it.
@@ -90,13 +106,28 @@ pub fn Book.new(take study: Study) -> Book {
   Book { study, sheets: [] }
 }
 
+// Whether a study and its sheets keep every rule of a book.
+pub spec fn could_be_dealt(study: Study, sheets: [Sheet]) -> Bool {
+  has_distinct_names(study) and every at, sheet in sheets {
+    has_its_form(study, sheet)
+      and has_no_long_run(sheet.trials, study.streak)
+      and can_follow(study, sheets[..at], sheet)
+  }
+}
+
 // Puts a saved book together again, checking its names and each sheet.
 pub fn Book.restore(take study: Study, take sheets: List<Sheet>) -> Book {
+  claim if succeeds { result.study == old study and result.sheets == old sheets }
+  claim succeeds == could_be_dealt(old study, old sheets)
+
   if study.repeats_a_name() { fail RepeatedName {} }
 
   block_size = Shape.of(study).block_size()
   var book = Book.new(study), originals = 0
-  for sheet in take sheets {
+  for at, sheet in take sheets {
+    invariant book.study == old study and book.sheets == (old sheets)[..at]
+    invariant originals == originals_in(book.sheets)
+
     is_in_sequence = if sheet.copy_of is some(number) {
       book.is_copy(sheet, number)
     } else {
@@ -121,6 +152,7 @@ fn Book.is_copy(self, sheet: Sheet, number: Positive) -> Bool {
 
 // Returns the new sheet's number.
 pub fn Book.add(edit self, take sheet: Sheet) -> Positive {
+  proved require can_follow(@study, @sheets, sheet)
   claim @sheets == old @sheets + [old sheet] and result == @sheets.size
 
   if not follows_rules(@study, sheet) { panic("a sheet was dealt that breaks the study's rules") }
@@ -185,9 +217,8 @@ pub fn Book.by_form(self, numbers: [Positive]) -> List<List<Positive>> {
 
 // Whether a sheet has just the trials of its form, in an order that keeps the streak.
 fn follows_rules(study: Study, sheet: Sheet) -> Bool {
-  claim if result {
-    has_its_form(study, sheet) and sheet.trials.all_distinct(trial => trial.item)
-  }
+  claim result == (has_its_form(study, sheet) and has_no_long_run(sheet.trials, study.streak))
+  claim if result { sheet.trials.all_distinct(trial => trial.item) }
 
   shape = Shape.of(study)
   sheet.form < shape.block_size()
@@ -197,6 +228,7 @@ fn follows_rules(study: Study, sheet: Sheet) -> Bool {
 
 fn is_reordering(a: [Trial], b: [Trial]) -> Bool {
   claim if result { is_permutation(a, b) }
+  claim if is_permutation(a, b) and b.all_distinct(trial => trial.item) { result }
 
   a.sorted_by(trial => trial.item) == b.sorted_by(trial => trial.item)
 }

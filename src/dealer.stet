@@ -26,7 +26,14 @@ pub type Dealer {
   planned: Round? = none,  // the whole of this round, once it's been needed
 }
 
+// Whether this is the study's dealer, and has moved past that many sheets.
+pub spec fn Dealer.is_at(self, study: Study, sheets: Int) -> Bool {
+  @shape == Shape.of(study) and @settled + @begun.size == sheets
+}
+
 pub fn Dealer.new(study: Study) -> Dealer {
+  claim result.is_at(study, 0)
+
   shape = Shape.of(study)
   Dealer {
     shape,

@@ -3,7 +3,7 @@
 // The next sheet is always of the form that has been done least. Of that form's sheets, the one
 // that was dealt first goes first, and a spoiled one is copied. Filling each gap with the very
 // order that was lost repairs the order effects too.
-import ./book { Book, Sheet }
+import ./book { Book, Sheet, originals_in }
 import ./dealer { Dealer }
 import ./forms { Shape }
 import ./study { Positive }
@@ -14,18 +14,28 @@ type Queue {
   stock: List<Deque<Positive>>,
 }
 
+// Whether a sheet is in the book, and is either waiting or an original that was spoiled.
+spec fn can_be_stocked(book: Book, number: Int, form: Int) -> Bool {
+  book.has_form(number, form)
+    and book.sheets.get(number - 1) is some(sheet)
+    and (sheet.outcome == :waiting or (sheet.outcome == :spoiled and sheet.copy_of is none))
+}
+
+spec fn is_stock_of(book: Book, stock: [Deque<Positive>]) -> Bool {
+  every form, numbers in stock {
+    every number in numbers.items() { can_be_stocked(book, number, form) }
+  }
+}
+
 fn Queue.new(book: Book) -> Queue {
+  claim is_stock_of(book, result.stock)
+
   block_size = Shape.of(book.study).block_size()
   var uses = List.filled(block_size, 0)
   for number in book.numbers_with(:done) { uses[book.sheets[number - 1].form] += 1 }
 
-  var stock = List.filled(block_size, Deque<Positive>())
   unrun = book.numbers_with(:waiting) + unreplaced(book)
-  for number in unrun.sorted_by(number => book.sheets[number - 1].copy_of else number) {
-    stock[book.sheets[number - 1].form].push_back(number)
-  }
-
-  Queue { uses, stock }
+  Queue { uses, stock: book.by_form(unrun).map(numbers => Deque.of(numbers)) }
 }
 
 // Returns the form whose turn it is, and counts it as used. A tie goes to the first, because the
@@ -59,15 +69,23 @@ pub fn plan(edit book: Book, count: Positive) {
   claim every at in (old book.sheets).size..book.sheets.size { book.sheets[at].outcome is :waiting }
 
   var queue = Queue.new(book), dealer = Dealer.new(book.study)
-  for sheet in book.sheets {
+  for at, sheet in book.sheets {
+    invariant dealer.is_at(book.study, originals_in(book.sheets[..at]))
+
     if sheet.copy_of is none { dealer.record(sheet.trials) }
   }
 
   for _ in 0..count {
+    invariant dealer.is_at(book.study, originals_in(book.sheets))
+    invariant is_stock_of(book, queue.stock)
+
     form = take_turn(edit queue.uses)
 
     // This deals one sheet, unless a correction has left some form with one more than was planned.
     while queue.stock[form].is_empty() {
+      invariant dealer.is_at(book.study, originals_in(book.sheets))
+      invariant is_stock_of(book, queue.stock)
+
       dealt_form = dealer.next_form()
       queue.stock[dealt_form].push_back(book.add(Sheet { form: dealt_form, trials: dealer.deal() }))
     }

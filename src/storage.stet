@@ -23,3 +23,9 @@ pub fn decode(bytes: [u8]) -> Book {
     }
   }
 }
+
+// Any book that's saved can be opened again, with the same study, sheets and marks.
+pub proof fn a_book_reads_back(book: Book) {
+  claim decode(encode(book).bytes).study == book.study
+  claim decode(encode(book).bytes).sheets == book.sheets
+}

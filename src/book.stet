@@ -24,11 +24,16 @@ pub type Book { pub readonly study: Study, pub readonly sheets: List<Sheet> }
   // The originals take the forms in turn, and a copy has the very trials of an earlier original.
   claim every at, sheet in @sheets { can_follow(@study, @sheets[..at], sheet) }
   // Nothing changes the study or a sheet's trials, or takes a sheet away.
-  claim every method {
-    @study == old @study and @sheets.size >= (old @sheets).size and every at, sheet in old @sheets {
+  claim every method { @continues(old self) }
+
+// Whether this is an earlier book with, at most, more sheets and other marks.
+pub spec fn Book.continues(self, earlier: Book) -> Bool {
+  @study == earlier.study
+    and @sheets.size >= earlier.sheets.size
+    and every at, sheet in earlier.sheets {
       @sheets[at] == Sheet { ..sheet, outcome: @sheets[at].outcome }
     }
-  }
+}
 
 pub spec fn has_its_form(study: Study, sheet: Sheet) -> Bool {
   first = sheet.form * study.length

@@ -13,6 +13,14 @@ import ./report
 import ./storage
 import ./study { Positive, Study }
 
+// No command saves a book that has lost or rewritten a sheet, or the study, since it was read.
+claim before storage.encode(now) {
+  not decode_book called or (last decode_book returned was and now.continues(was))
+}
+
+// There's no other way to write a file, apart from making a new one.
+claim never uses files except [files.read, io.save_new, change_book]
+
 // Deals pictures and sounds into balanced session sheets for a perception study.
 type Command =
   | check(design: cli.File)  // read a design, and say what it comes to

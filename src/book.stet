@@ -68,6 +68,10 @@ pub spec fn Book.has_form(self, number: Int, form: Int) -> Bool {
   1 <= number <= @sheets.size and @sheets[number - 1].form == form
 }
 
+pub spec fn Book.is_marked(self, number: Int, outcome: Outcome) -> Bool {
+  1 <= number <= @sheets.size and @sheets[number - 1].outcome == outcome
+}
+
 // Where a sheet stands among those of its form. A copy stands where its original would have.
 pub spec fn Book.place(self, number: Int) -> Int {
   if @sheets.get(number - 1) is some(sheet) and sheet.copy_of is some(original) {
@@ -86,6 +90,10 @@ pub spec fn Book.is_in_place_order(self, numbers: [Positive]) -> Bool {
 // How many sheets of a form have been completed.
 pub spec fn Book.done_count(self, form: Int) -> Int {
   @sheets.count(sheet => sheet.outcome == :done and sheet.form == form)
+}
+
+pub spec fn Book.done_counts(self) -> [Int] {
+  range_list(0, @form_count()).map(form => @done_count(form))
 }
 
 // No two lines of a sheet have the same name.

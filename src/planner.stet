@@ -3,10 +3,40 @@
 // The next sheet is always of the form that has been done least. Of that form's sheets, the one
 // that was dealt first goes first, and a spoiled one is copied. Filling each gap with the very
 // order that was lost repairs the order effects too.
+part proofs/planner
+
 import ./book { Book, Sheet, originals_in }
 import ./dealer { Dealer }
 import ./forms { Shape }
 import ./study { Positive }
+import ./turns { after_turns, least_used, take_turn }
+
+// An original that's spoiled, as is every copy that was made of it.
+pub spec fn is_unreplaced(book: Book, number: Int) -> Bool {
+  book.is_marked(number, :spoiled)
+    and book.sheets[number - 1].copy_of is none
+    and every sheet in book.sheets { sheet.copy_of != number or sheet.outcome == :spoiled }
+}
+
+// A waiting sheet of this form, that no spoiled one has to be replaced before.
+pub spec fn is_ready(book: Book, number: Int, form: Int) -> Bool {
+  book.is_marked(number, :waiting)
+    and book.has_form(number, form)
+    and every other in 1..=book.place(number) {
+      not (book.has_form(other, form) and is_unreplaced(book, other))
+    }
+}
+
+// The form that will have been done least, once this many more sessions have been run in turn.
+pub spec fn form_due(book: Book, sessions: Int) -> Int {
+  least_used(after_turns(book.done_counts(), sessions))
+}
+
+// Whether these sheets can be run one after another, each of the form that's due.
+pub spec fn can_run(book: Book, numbers: [Positive]) -> Bool {
+  numbers.all_distinct(number => number)
+    and every at, number in numbers { is_ready(book, number, form_due(book, at)) }
+}
 
 type Queue {
   uses: List<Int>,  // for each form, the sheets that are done or have had their turn
@@ -14,43 +44,30 @@ type Queue {
   stock: List<Deque<Positive>>,
 }
 
-// Whether a sheet is in the book, and is either waiting or an original that was spoiled.
-spec fn can_be_stocked(book: Book, number: Int, form: Int) -> Bool {
-  book.has_form(number, form)
-    and book.sheets.get(number - 1) is some(sheet)
-    and (sheet.outcome == :waiting or (sheet.outcome == :spoiled and sheet.copy_of is none))
-}
-
-spec fn is_stock_of(book: Book, stock: [Deque<Positive>]) -> Bool {
-  every form, numbers in stock {
-    every number in numbers.items() { can_be_stocked(book, number, form) }
-  }
-}
-
 fn Queue.new(book: Book) -> Queue {
-  claim is_stock_of(book, result.stock)
+  claim result.uses == book.done_counts() and is_stock_of(book, result.stock, [])
 
   block_size = Shape.of(book.study).block_size()
   var uses = List.filled(block_size, 0)
-  for number in book.numbers_with(:done) { uses[book.sheets[number - 1].form] += 1 }
+  done = book.numbers_with(:done)
+  for at, number in done {
+    invariant every form, used in uses {
+      used == done[..at].count(each => book.has_form(each, form))
+    }
+
+    uses[book.sheets[number - 1].form] += 1
+  }
 
   unrun = book.numbers_with(:waiting) + unreplaced(book)
   Queue { uses, stock: book.by_form(unrun).map(numbers => Deque.of(numbers)) }
 }
 
-// Returns the form whose turn it is, and counts it as used. A tie goes to the first, because the
-// forms are most even when they're taken in order.
-fn take_turn(edit uses: List<Int>) -> Size {
-  claim result < uses.size and every count in old uses { (old uses)[result] <= count }
-  claim uses == (old uses).with_item_at(result, (old uses)[result] + 1)
-
-  form = uses.find_min_by(count => count) else panic("a block has at least one form")
-  uses[form] += 1
-  form
-}
-
 // The originals that are spoiled, along with every copy that was made of them.
 pub fn unreplaced(book: Book) -> List<Positive> {
+  claim result.all_distinct(number => number)
+  claim every number in result { is_unreplaced(book, number) }
+  claim every at in 0..book.sheets.size { not is_unreplaced(book, at + 1) or result.has(at + 1) }
+
   covered = Set.of(book.sheets.filter_map(sheet => if sheet.outcome is :spoiled {
     none
   } else {
@@ -68,6 +85,12 @@ pub fn plan(edit book: Book, count: Positive) {
   claim every at, sheet in old book.sheets { book.sheets[at] == sheet }
   claim every at in (old book.sheets).size..book.sheets.size { book.sheets[at].outcome is :waiting }
 
+  // Those sessions then have their sheets, and if they had them already, nothing is added.
+  claim if run_order(book) returns ready { ready.size >= count }
+  claim if run_order(old book) returns ready and ready.size >= count {
+    book.sheets == old book.sheets
+  }
+
   var queue = Queue.new(book), dealer = Dealer.new(book.study)
   for at, sheet in book.sheets {
     invariant dealer.is_at(book.study, originals_in(book.sheets[..at]))
@@ -75,27 +98,47 @@ pub fn plan(edit book: Book, count: Positive) {
     if sheet.copy_of is none { dealer.record(sheet.trials) }
   }
 
-  for _ in 0..count {
+  spec var order: List<Positive> = []
+  for session in 0..count {
     invariant dealer.is_at(book.study, originals_in(book.sheets))
-    invariant is_stock_of(book, queue.stock)
+    invariant book.done_counts() == (old book).done_counts()
+    invariant order.size == session and queue.uses == after_turns(book.done_counts(), session)
+    invariant can_run(book, order) and is_stock_of(book, queue.stock, order)
+    invariant identical(book, old book) or reaches_at_most(old book, count - 1)
 
     form = take_turn(edit queue.uses)
 
     // This deals one sheet, unless a correction has left some form with one more than was planned.
     while queue.stock[form].is_empty() {
       invariant dealer.is_at(book.study, originals_in(book.sheets))
-      invariant is_stock_of(book, queue.stock)
+      invariant book.done_counts() == (old book).done_counts()
+      invariant can_run(book, order) and is_stock_of(book, queue.stock, order)
+      invariant identical(book, old book) or reaches_at_most(old book, count - 1)
 
+      spec before = book
+      spec stock = queue.stock
+      proof front_decides(book, stock, order)
       dealt_form = dealer.next_form()
       queue.stock[dealt_form].push_back(book.add(Sheet { form: dealt_form, trials: dealer.deal() }))
+      proof add_original(before, book, stock, queue.stock, order, dealt_form)
     }
 
+    spec before = book
+    spec stock = queue.stock
+    proof front_decides(book, stock, order)
     number = queue.stock[form].pop_front() else panic("it was just stocked")
     sheet = book.sheets[number - 1]
     if sheet.outcome is :spoiled {
       _ = book.add(Sheet { form, copy_of: number, trials: sheet.trials })
+      proof take_copy(before, book, stock, queue.stock, order, book.sheets.size)
+      spec order = order + [book.sheets.size]
+    } else {
+      proof take_waiting(book, stock, queue.stock, order)
+      spec order = order + [number]
     }
   }
+
+  proof run_order_reaches(book, order)
 }
 
 // The number of sessions that would use up what's waiting, replace what's spoiled and end in exact
@@ -110,11 +153,21 @@ pub fn sessions_to_finish(book: Book) -> Positive {
 
 // The waiting sheets in the order to run them, up to the first turn that needs a new sheet.
 pub fn run_order(book: Book) -> List<Positive> {
+  // Each is of the form that has been done least by then, and no such order goes further.
+  claim can_run(book, result)
+  claim every other: List<Positive> { not can_run(book, other) or other.size <= result.size }
+
   var queue = Queue.new(book), order = List<Positive>()
   loop {
+    invariant queue.uses == after_turns(book.done_counts(), order.size)
+    invariant can_run(book, order) and is_stock_of(book, queue.stock, order)
+
+    spec stock = queue.stock
+    proof front_decides(book, stock, order)
     form = take_turn(edit queue.uses)
     number = queue.stock[form].pop_front() else return order
     if book.sheets[number - 1].outcome is :spoiled { return order }
+    proof take_waiting(book, stock, queue.stock, order)
     order.push(number)
   }
 }

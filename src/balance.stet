@@ -4,6 +4,7 @@ part proofs/balance
 import ./book { Book, Sheet, has_its_form }
 import ./forms { Shape, forms_in_turn_are_fair, times_by_blocks, walks_join }
 import ./study { Positive, Study, Trial }
+import ./turns { are_in_turn, are_level }
 
 pub spec fn is_done_with(book: Book, number: Int, form: Int) -> Bool {
   1 <= number <= book.sheets.size
@@ -112,24 +113,10 @@ pub spec fn times_completed(book: Book, trial: Trial) -> Int {
   book.sheets.sum(sheet => if sheet.outcome == :done { sheet.trials.count_of(trial) } else { 0 })
 }
 
-// Whether the completed sheets are what taking the forms in turn gives, in whatever order they
-// were run: no form is ahead of an earlier one, or two behind it.
-pub spec fn is_in_turn(book: Book) -> Bool {
-  every later in 0..book.form_count() {
-    every earlier in 0..later {
-      book.done_count(later) <= book.done_count(earlier) <= book.done_count(later) + 1
-    }
-  }
-}
-
-// Whether every form has been completed equally often.
-pub spec fn is_level(book: Book) -> Bool {
-  every form in 0..book.form_count() { book.done_count(form) == book.done_count(0) }
-}
-
-// Then no item has been in a condition two times more than another has, in that one or any other.
+// If the completed sheets took the forms in turn, in whatever order they were run, then no item has
+// been in a condition two times more than another has, in that one or any other.
 pub proof fn in_turn_is_fair(book: Book, a: Trial, b: Trial) {
-  require is_in_turn(book), is_in_study(book, a), is_in_study(book, b)
+  require are_in_turn(book.done_counts()), is_in_study(book, a), is_in_study(book, b)
   claim times_completed(book, a) <= times_completed(book, b) + 1
 
   shape = Shape.of(book.study)
@@ -142,9 +129,9 @@ pub proof fn in_turn_is_fair(book: Book, a: Trial, b: Trial) {
   forms_in_turn_are_fair(shape, forms, blocks * forms + ahead, b)
 }
 
-// Then the whole study so far has every item in every condition exactly equally often.
+// If every form has been completed equally often, so has every item in every condition.
 pub proof fn level_is_exact(book: Book, a: Trial, b: Trial) {
-  require is_level(book), is_in_study(book, a), is_in_study(book, b)
+  require are_level(book.done_counts()), is_in_study(book, a), is_in_study(book, b)
   claim times_completed(book, a) == times_completed(book, b)
 
   shape = Shape.of(book.study)
@@ -163,7 +150,7 @@ pub proof fn level_is_exact(book: Book, a: Trial, b: Trial) {
 
 // How many more sessions would put every completed sheet in a complete block.
 pub fn sessions_to_balance(book: Book) -> Int {
-  claim result >= 0 and (result == 0) == is_level(book)
+  claim result >= 0 and (result == 0) == are_level(book.done_counts())
 
   sizes = done_by_form(book).map(sheets => sheets.size)
   most = sizes.max() else panic("a block has at least one form")

@@ -93,6 +93,9 @@ pub spec fn Book.done_count(self, form: Int) -> Int {
 }
 
 pub spec fn Book.done_counts(self) -> [Int] {
+  claim result.size == @form_count()
+  claim every form in 0..@form_count() { result[form] == @done_count(form) }
+
   range_list(0, @form_count()).map(form => @done_count(form))
 }
 

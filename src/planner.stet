@@ -9,7 +9,7 @@ import ./book { Book, Sheet, originals_in }
 import ./dealer { Dealer }
 import ./forms { Shape }
 import ./study { Positive }
-import ./turns { after_turns, least_used, take_turn }
+import ./turns { after_turns, are_level, least_used, take_turn, turns_end_level }
 
 // An original that's spoiled, as is every copy that was made of it.
 pub spec fn is_unreplaced(book: Book, number: Int) -> Bool {
@@ -84,6 +84,7 @@ pub fn plan(edit book: Book, count: Positive) {
   claim book.study == old book.study and book.sheets.size >= (old book.sheets).size
   claim every at, sheet in old book.sheets { book.sheets[at] == sheet }
   claim every at in (old book.sheets).size..book.sheets.size { book.sheets[at].outcome is :waiting }
+  claim book.done_counts() == (old book).done_counts()
 
   // Those sessions then have their sheets, and if they had them already, nothing is added.
   claim if run_order(book) returns ready { ready.size >= count }
@@ -144,10 +145,18 @@ pub fn plan(edit book: Book, count: Positive) {
 // The number of sessions that would use up what's waiting, replace what's spoiled and end in exact
 // balance. If there's nothing to finish, it's one more block.
 pub fn sessions_to_finish(book: Book) -> Positive {
+  claim are_level(after_turns(book.done_counts(), result))
+
   queue = Queue.new(book)
   var blocks = 0
   for form, used in queue.uses { blocks = max(blocks, used + queue.stock[form].size) }
   missing = queue.uses.sum(used => blocks - used)
+  proof if missing > 0 {
+    turns_end_level(queue.uses, blocks, missing)
+  } else {
+    turns_end_level(queue.uses, blocks + 1, queue.uses.size)
+  }
+
   if missing > 0 { missing } else { queue.uses.size }
 }
 

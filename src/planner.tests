@@ -104,9 +104,11 @@ test "whatever happens, sheets keep the rules and stay as dealt, and the plan en
     for at, sheet in before { expect book.sheets[at].trials == sheet.trials }
   }
 
+  waiting = book.numbers_with(:waiting)
   count = sessions_to_finish(book)
   plan(edit book, count)
   mark_all(edit book, run_order(book)[..count], :done)
+  expect waiting.all(number => book.sheets[number - 1].outcome is :done)
   expect spread(pair_counts(book)) == 0
   expect unreplaced(book).is_empty()
   expect Book.restore(book.study, book.sheets).sheets == book.sheets
@@ -151,6 +153,8 @@ type Trouble = nothing_else | skipped_sheets | mistaken_marks
 // Completes this many sessions, in days of up to `most_a_day`. Each day's sheets are run as they
 // were printed, and one in four is spoiled, even if it's a copy.
 fn field_trip(study: Study, sessions: Int, most_a_day: Int, trouble: Trouble) -> Book {
+  require not study.repeats_a_name()
+
   var book = Book.new(study), rng = random.new(study.seed)
   while book.numbers_with(:done).size < sessions {
     count = min(1 + rng.below(most_a_day), sessions - book.numbers_with(:done).size)

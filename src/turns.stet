@@ -36,3 +36,49 @@ pub fn take_turn(edit uses: List<Int>) -> Size {
   uses[form] += 1
   form
 }
+
+// Whether these are the counts that taking the forms in turn gives: no form is ahead of an earlier
+// one, or two behind it.
+pub spec fn are_in_turn(uses: [Int]) -> Bool {
+  every later in 0..uses.size {
+    every earlier in 0..later { uses[later] <= uses[earlier] <= uses[later] + 1 }
+  }
+}
+
+pub spec fn are_level(uses: [Int]) -> Bool {
+  every count in uses { count == uses[0] }
+}
+
+pub proof fn turns_stay_in_turn(uses: [Int], turns: Int) {
+  require are_in_turn(uses)
+  decreases turns
+  claim are_in_turn(after_turns(uses, turns))
+
+  if turns > 0 { turns_stay_in_turn(uses, turns - 1) }
+}
+
+// However uneven the counts are, no turn is wasted: each brings them one closer to a level.
+pub proof fn turns_fill_up(uses: [Int], level: Int, turns: Int) {
+  require every count in uses { count <= level }
+  require 0 <= turns <= uses.sum(count => level - count)
+  decreases turns
+
+  spec after = after_turns(uses, turns)
+  claim every count in after { count <= level }
+  claim after.sum(count => level - count) == uses.sum(count => level - count) - turns
+
+  if turns > 0 {
+    turns_fill_up(uses, level, turns - 1)
+    before = after_turns(uses, turns - 1)
+    prove before[least_used(before)] < level
+  }
+}
+
+pub proof fn turns_end_level(uses: [Int], level: Int, turns: Int) {
+  require every count in uses { count <= level }
+  require turns == uses.sum(count => level - count)
+  claim are_level(after_turns(uses, turns))
+
+  turns_fill_up(uses, level, turns)
+  prove every count in after_turns(uses, turns) { count == level }
+}

@@ -2,6 +2,8 @@
 import server/scenarios {
   CommandResult, check_all_or_nothing, check_concurrent, read_file, run_command, write_file,
 }
+import ./export_model { Page, block_for, order_for, pages_in, pair_counts }
+import ./samples { spread }
 
 const forest: [u8] = embed "../examples/forest.txt"
 const four_sheets: [u8] = embed "golden/four-sheets.json"  // saved by the first version
@@ -276,4 +278,113 @@ test "two commands at once act as if one ran after the other" with scenarios {
   first = each("plan b 7", "done b 1", "spoiled b 1")
   second = each("plan b 8", "done b 1-2", "print b")
   with_book(() => check_concurrent(first, second))
+}
+
+test "a book that was edited to have a name twice is refused, and left as it is" with scenarios {
+  with_tool(() => {
+    edited = four_sheets.replace("açaí.jpg", "Capybara.jpg")
+    write_file("b", edited)
+    expect run_command(each("print b 1", "plan b", "done b 3", "status b", "export b"))
+      == refused("b isn't a book, or is damaged: two items or two conditions have the same name")
+    expect read_file("b") == edited.utf8_lossy()
+  })
+}
+
+// The proofs stop at the book. This follows a study from its design to what's printed and exported.
+
+type Pick = Int where 0 <= it <= 7
+type Action = plan(Pick) | plan_the_rest | run_next(Pick) | spoil_next | mark(Pick, Outcome)
+type Actions = List<Action> where it.size <= 12
+
+const items: List<Text> = ["a.jpg", "b.jpg", "c.wav", "d.wav"]
+const conditions: List<Text> = ["quiet", "rain"]
+
+// Carries out an action, and returns the outcome that each of the sheets so far should then have.
+fn carry_out(action: Action, pages: [Page], forms: Int) -> List<Text> {
+  order = order_for(pages.list(), forms)
+  marks: (Outcome, List<Int>) = match action {
+    :plan(pick) => {
+      _ = output_of("plan b {pick + 1}")
+      now = pages_in(output_of("export b"))
+      expect order_for(now, forms).size > pick and (order.size <= pick or now == pages)
+      (:waiting, [])
+    }
+    :plan_the_rest => {
+      _ = output_of("plan b")
+      (:waiting, [])
+    }
+    :run_next(pick) => (:done, order.first_items(pick + 1).list())
+    :spoil_next => (:spoiled, order.first_items(1).list())
+    :mark(pick, mark) => (mark, if pick < pages.size { [pages.size - pick] } else { [] })
+  }
+
+  (outcome, chosen) = marks
+  for number in chosen {
+    _ = output_of("unmark b {number}")
+    if outcome is not :waiting { _ = output_of("{outcome.name} b {number}") }
+  }
+
+  pages.map(page => if chosen.has(page.number) { "{outcome.name}" } else { page.outcome })
+}
+
+fn expect_printed_as_exported(page: Page) {
+  rows =
+    output_of("print b {page.number}").lines()[7..].map(row => row.words().list()[..4].join(" "))
+  expect rows == List.filled_by(page.lines.size, at => {
+    line = page.lines[at]
+    "{at + 1} {line.kind} {line.item} {line.condition}"
+  })
+}
+
+fn expect_rules(pages: [Page], length: Int, forms: Int) {
+  for page in pages {
+    expect page.lines.size == length and Set.of(page.lines.map(line => line.item)).size == length
+    expect page.lines.all(line => (line.kind == "sound") == line.item.ends_with(".wav"))
+    expect page.lines.chunks_by(line => line.condition[..]).all(run => run.size <= 2)
+    expect page.block == block_for(pages, page, forms)
+    if page.copy_of is some(original) { expect page.lines == pages[original - 1].lines }
+    if page.block is some(block) {
+      expect spread(pair_counts(pages.filter(other => other.block == block), items, conditions))
+        == 0
+    }
+  }
+
+  order = order_for(pages.list(), forms)
+  expect headings(run_command("print b").stdout)
+      .map(heading => heading[6..].cut(',').0.to_int() else 0)
+    == order
+
+  status = output_of("status b")
+  done = pages.filter(page => page.outcome == "done")
+  is_exact = not done.is_empty() and spread(pair_counts(done, items, conditions)) == 0
+  expect status.contains("are in exact balance") == is_exact
+  expect order.is_empty()
+    or status.ends_with("order: {numbers.text(order.map(number => Positive(number)))}.\n")
+}
+
+test "whatever the commands, what's printed and exported agrees with a plain model" (
+  actions: Actions,
+) with scenarios {
+  set_time_limit(120s)
+  (length, forms) = each((2, 4), (3, 8), (4, 2))
+  with_tool(() => {
+    lists = "[conditions]\nquiet\nrain\n[pictures]\na.jpg\nb.jpg\n[sounds]\nc.wav\nd.wav\n"
+    write_file("small.txt", "length: {length}\nstreak: 2\n{lists}")
+    _ = output_of("start b small.txt")
+
+    var pages = List<Page>()
+    for action in [Action.plan(4)] + actions + [:plan_the_rest] {
+      outcomes = carry_out(action, pages, forms)
+      now = pages_in(output_of("export b"))
+      for at, page in pages {
+        expect (now[at].lines, now[at].outcome) == (page.lines, outcomes[at])
+      }
+
+      expect now[pages.size..].all(page => page.outcome == "waiting")
+      expect_rules(now, length, forms)
+      pages = now
+    }
+
+    for page in pages { expect_printed_as_exported(page) }
+  })
 }

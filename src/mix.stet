@@ -29,8 +29,6 @@ pub fn mixed(study: Study) -> Study {
     sounds_before = sound_count - sounds.size
     share = sound_count * (items.size + width) / total - sounds_before
     for column in 0..width {
-      invariant is_permutation(items + pictures + sounds, study.items)
-
       edit pile = if (column - sounds_before).floor_mod(width) < share { sounds } else { pictures }
       items.push(pile.pop() else panic("the shares add up to the piles"))
     }

@@ -99,6 +99,7 @@ pub fn plan(edit book: Book, count: Positive) {
     if sheet.copy_of is none { dealer.record(sheet.trials) }
   }
 
+  // The sheets that these sessions will use, which shows that the run order can get that far.
   spec var order: List<Positive> = []
   for session in 0..count {
     invariant dealer.is_at(book.study, originals_in(book.sheets))
@@ -113,8 +114,6 @@ pub fn plan(edit book: Book, count: Positive) {
     while queue.stock[form].is_empty() {
       invariant dealer.is_at(book.study, originals_in(book.sheets))
       invariant book.done_counts() == (old book).done_counts()
-      invariant can_run(book, order) and is_stock_of(book, queue.stock, order)
-      invariant identical(book, old book) or reaches_at_most(old book, count - 1)
 
       spec before = book
       spec stock = queue.stock
@@ -169,6 +168,8 @@ pub fn run_order(book: Book) -> List<Positive> {
   var queue = Queue.new(book), order = List<Positive>()
   loop {
     invariant queue.uses == after_turns(book.done_counts(), order.size)
+
+    // The queue holds just the sheets that are left to run.
     invariant can_run(book, order) and is_stock_of(book, queue.stock, order)
 
     spec stock = queue.stock

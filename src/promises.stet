@@ -29,6 +29,7 @@ pub fn follow_the_plan(study: Study, steps: [Step]) -> Book {
 
   var book = Book.new(study)
   for step in steps {
+    // Only completing a sheet changes the counts, and it's always of the form that's due.
     invariant are_in_turn(book.done_counts())
 
     spec before = book.done_counts()
@@ -63,7 +64,6 @@ pub fn finish(edit book: Book) {
   planner.plan(edit book, count)
   order = planner.run_order(book)
   complete(edit book, order.first_items(count))
-  prove are_level(book.done_counts())
 }
 
 fn complete(edit book: Book, order: [Positive]) {

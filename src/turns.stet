@@ -67,11 +67,7 @@ pub proof fn turns_fill_up(uses: [Int], level: Int, turns: Int) {
   claim every count in after { count <= level }
   claim after.sum(count => level - count) == uses.sum(count => level - count) - turns
 
-  if turns > 0 {
-    turns_fill_up(uses, level, turns - 1)
-    before = after_turns(uses, turns - 1)
-    prove before[least_used(before)] < level
-  }
+  if turns > 0 { turns_fill_up(uses, level, turns - 1) }
 }
 
 pub proof fn turns_end_level(uses: [Int], level: Int, turns: Int) {
@@ -80,5 +76,4 @@ pub proof fn turns_end_level(uses: [Int], level: Int, turns: Int) {
   claim are_level(after_turns(uses, turns))
 
   turns_fill_up(uses, level, turns)
-  prove every count in after_turns(uses, turns) { count == level }
 }

@@ -41,7 +41,6 @@ proof fn block_is_fewest(shape: Shape) {
   claim pairs / pairs.gcd(shape.length) == shape.form_count()
 
   forms = shape.form_count()
-  prove pairs.gcd(shape.length) == shape.length.gcd(pairs)
   common_multiple(shape.length, pairs, forms, forms * shape.length / pairs)
   prove shape.can_be_exact(pairs / pairs.gcd(shape.length))
 }
@@ -57,6 +56,8 @@ proof fn items_differ(shape: Shape, form: Int, a: Int, b: Int) {
   prove a / cycle <= b / cycle <= a / cycle + 1
   if shape.length == shape.items {
     laps = shape.conditions / shape.items.gcd(shape.conditions)
+
+    // Both steps are in the same cycle.
     division_is_unique(a, cycle, form / laps, form % laps * shape.items + a - form * shape.items)
     division_is_unique(b, cycle, form / laps, form % laps * shape.items + b - form * shape.items)
   }
@@ -98,7 +99,6 @@ proof fn pairs_differ(shape: Shape, lap: Int, a: Int, b: Int) {
     prove b - a + skips == n * p
     prove skips == d * (n / d * p - c / d * q)
     common_multiple(n, c, p, q)
-    prove p >= c / d
 
     // Steps that are a cycle apart have a skip between them, which can't be.
     prove b - a >= cycle and skips == 0

@@ -43,9 +43,10 @@ proof fn stuck_is_longest(book: Book, taken: [Positive], other: [Positive]) {
     same_forms(book, taken, other, taken.size, form)
     ours = taken.filter(number => book.has_form(number, form))
     theirs = other[..taken.size + 1].filter(number => book.has_form(number, form))
-    prove theirs.size == ours.size + 1
     prove every number in theirs { is_ready(book, number, form) }
-    prove every number in theirs { ours.has(number) }
+
+    // They're all among ours, and there's one more of them, which can't be.
+    prove theirs.size == ours.size + 1 and every number in theirs { ours.has(number) }
     prove theirs.all_distinct(number => number)
     pigeonhole(theirs, number => number, ours)
   }
@@ -114,10 +115,8 @@ proof fn take_waiting(
   claim can_run(book, taken + [number])
   claim is_stock_of(book, rest, taken + [number])
 
-  prove is_stock(book, form, stock[form].items(), taken)
   prove every each, numbers in rest { is_stock(book, each, numbers.items(), taken + [number]) } by {
     prove is_stock(book, each, stock[each].items(), taken)
-    cases each == form
   }
 }
 
@@ -141,8 +140,6 @@ proof fn others_stay(book: Book, later: Book, form: Int, taken: [Positive]) {
   }
 
   claim can_run(later, taken)
-
-  prove later.sheets == book.sheets + [later.sheets[book.sheets.size]]
 }
 
 proof fn add_original(
@@ -167,7 +164,6 @@ proof fn add_original(
   others_stay(book, later, form, taken)
   prove every each, numbers in more { is_stock(later, each, numbers.items(), taken) } by {
     prove is_stock(book, each, stock[each].items(), taken)
-    cases each == form
   }
 }
 
@@ -195,7 +191,6 @@ proof fn take_copy(
     is_stock(later, each, numbers.items(), taken + [number])
   } by {
     prove is_stock(book, each, stock[each].items(), taken)
-    cases each == form
   }
 }
 

@@ -62,21 +62,40 @@ on the length, so `check` suggests nearby lengths that need fewer volunteers.
 ## What you can rely on
 
 **Proved, for every design:**
-- Within each complete block, every item appears in every condition exactly equally often.
-- If you stop at any point, and the completed sheets took the forms in turn, then the counts of each
-  item in each condition differ by at most one. That the run order does take them in turn is only
-  tested.
-- No form has an item twice.
-- Planning only adds sheets. It never changes or removes a sheet or its mark, and marking never
-  changes a sheet's trials. That's proved of the book in memory, and saving it is only tested.
+- **Blocks.** Within each complete block, every item appears in every condition exactly equally often,
+  and no fewer sheets could do that. Every complete block is found, and no sheet is in two.
+- **Stopping early.** If each sheet that you complete was the next in the run order, then at any point
+  the counts of each item in each condition differ by at most one. That holds however you plan, and
+  whichever sheets are spoiled. It doesn't cover a sheet that's run out of turn, or taking back a
+  mark of done.
+- **Repair.** The run order always takes the form that has been done least, and goes as far as the
+  book's sheets allow. After any mix of spoiled, skipped and corrected sheets, completing the
+  sessions of a `plan` with no count ends in exact balance. The number of sessions that `status` says
+  are still needed is zero only if the balance is exact.
+- **Planning.** After `plan COUNT`, the run order has at least COUNT sheets, and if it had them
+  already, nothing is added. Planning never changes or removes a sheet or its mark, and a copy has
+  the very trials of its original.
+- **Marking.** The sheets that you name get the mark, and nothing else changes. A refused command
+  marks nothing, and a sheet never goes between done and spoiled without being unmarked.
+- **No item twice.** No form has an item twice, and no two of a book's items or conditions have the
+  same name, whether it was just started or was read from a file. Starting a book neither loses nor
+  repeats any item that was read from the design.
+- **Saving.** No command saves a book that has lost or rewritten any of the sheets that it read. The
+  text that's made for any book reads back with the same study, sheets and marks.
 
-**Checked whenever a sheet is dealt or read from the book,** by a check that's itself proved: it has
-just the trials of its form, so no item twice, and no condition runs longer than the streak. That
-dealing always passes this check is only tested.
+The proofs are about the book in memory and its saved text. They cover the calls that finish, so they
+don't rule out a crash, and they trust Stet's libraries, as for which spellings are the same name.
+[src/promises.stet](src/promises.stet) has the two that span several commands, and
+`stet prove --list-claims` lists them all.
+
+**Checked whenever a sheet is dealt or read from the book,** by a check that's proved to accept just
+the right sheets: it has just the trials of its form, so no item twice, and no condition runs longer
+than the streak. A dealt sheet that failed would stop `plan` with nothing saved. That dealing always
+passes this check is only tested.
 
 **Only tested:**
-- Replanning puts the least-used forms first, and reaches exact balance after any mix of spoiled,
-  skipped and corrected sheets. Every complete block is found, and no sheet is in two.
+- Of one form's sheets, the earliest dealt is run first, and counts toward the earliest block. A
+  `plan` with no count uses every waiting sheet and replaces every spoiled one.
 - If sheets are run in the planned order, and each spoiled one is replaced before going on, the
   conditions come equally often in each position, to within one.
 - Which condition follows which, and how early or late each item comes, even out as sheets add up.
@@ -84,9 +103,12 @@ dealing always passes this check is only tested.
   exact, and `status` shows how close the first two are.
 - Each item follows each condition about equally often, within the limit below. In the forest study,
   an item's counts differ by at most 6 after 60 sheets. If the sheets in a book lean, new ones make up
-  for it, which in short sessions can take twice as many again.
-- Reading the design, refusing a name that's listed twice, and all that's printed or exported.
-- A change to the book is saved whole or not at all, even in a power cut or with two commands at once.
+  for it, which in short sessions can take twice as many again. This is also counted on the completed
+  sheets of books in which one sheet in four was spoiled and replanned.
+- Reading the design and the command line, including sheet numbers, and all that's printed or
+  exported. The pages, the run order and the export's blocks are compared with a plain model.
+- Writing the file. A change to the book is saved whole or not at all, even in a power cut or with two
+  commands at once.
 
 ### Where a design leaves too little freedom
 

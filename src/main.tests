@@ -129,6 +129,22 @@ test "replanning replaces a spoiled sheet, and leaves every other as it was" wit
   })
 }
 
+test "after a spoiled sheet turns out to be good, a plan still ends in balance" with scenarios {
+  number = each(1..=3)
+  with_tool(() => {
+    for command in ["start b forest.txt", "plan b", "spoiled b {number}", "plan b"] {
+      _ = output_of(command)
+    }
+
+    _ = output_of("unmark b {number}")
+    _ = output_of("done b 1-4")
+    expect output_of("plan b") == "New: 5-6.\nRun next, in this order: 5-6.\n"
+    expect output_of("plan b") == "No new sheets are needed.\nRun next, in this order: 5-6.\n"
+    _ = output_of("done b 5-6")
+    expect output_of("status b").contains("Items and conditions are in exact balance.")
+  })
+}
+
 test "a study of short sessions is planned far ahead" with scenarios {
   with_tool(() => {
     write_file("short.txt", forest.replace("length: 12", "length: 4"))

@@ -104,11 +104,9 @@ test "whatever happens, sheets keep the rules and stay as dealt, and the plan en
     for at, sheet in before { expect book.sheets[at].trials == sheet.trials }
   }
 
-  waiting = book.numbers_with(:waiting)
-  count = sessions_to_finish(book)
-  plan(edit book, count)
-  mark_all(edit book, run_order(book)[..count], :done)
-  expect waiting.all(number => book.sheets[number - 1].outcome is :done)
+  plan(edit book, sessions_to_finish(book))
+  mark_all(edit book, run_order(book), :done)
+  expect book.numbers_with(:waiting).is_empty()
   expect spread(pair_counts(book)) == 0
   expect unreplaced(book).is_empty()
   expect Book.restore(book.study, book.sheets).sheets == book.sheets
@@ -141,6 +139,32 @@ test "however few come and whichever are spoiled, following the plan keeps count
       ) <= 1
     }
   }
+}
+
+// Drawn events seldom leave a sheet and its copy both counting, so this begins with some that do.
+test "whatever is corrected, a plan with no count deals just what exact balance needs" (
+  items: Small,
+  conditions: Small,
+  length: Small,
+  corrections: List<(Small, Outcome, Outcome)>,
+) {
+  var book = small_book(items, conditions, length, 1)
+  plan(edit book, 12)
+  for (at, outcome, of_last) in corrections.first_items(6) {
+    book.mark(at + 1, :spoiled)
+    plan(edit book, 12)
+    book.mark(at + 1, outcome)
+    book.mark(book.sheets.size, of_last)
+  }
+
+  plan(edit book, sessions_to_finish(book))
+  planned_once = copy book.sheets
+  plan(edit book, sessions_to_finish(book))
+  expect book.sheets == planned_once
+
+  mark_all(edit book, run_order(book), :done)
+  expect book.numbers_with(:waiting).is_empty() and unreplaced(book).is_empty()
+  expect spread(pair_counts(book)) == 0
 }
 
 fn done_sheets(book: Book) -> List<List<Trial>> {

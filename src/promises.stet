@@ -48,7 +48,8 @@ pub fn follow_the_plan(study: Study, steps: [Step]) -> Book {
   book
 }
 
-// Whatever was spoiled, skipped or run out of turn, a plan with no count ends in exact balance.
+// Whatever was spoiled, skipped or run out of turn, a plan with no count ends in exact balance. The
+// researcher isn't told the count, and runs every sheet that's listed.
 pub fn finish(edit book: Book) {
   claim every a: Trial {
     every b: Trial {
@@ -60,10 +61,8 @@ pub fn finish(edit book: Book) {
     level_is_exact(book, a, b)
   }
 
-  count = planner.sessions_to_finish(book)
-  planner.plan(edit book, count)
-  order = planner.run_order(book)
-  complete(edit book, order.first_items(count))
+  planner.plan(edit book, planner.sessions_to_finish(book))
+  complete(edit book, planner.run_order(book))
 }
 
 fn complete(edit book: Book, order: [Positive]) {

@@ -33,6 +33,8 @@ None.
 - `plan COUNT` makes sure that the next COUNT sessions have sheets, counting those that are waiting.
   With no count, it plans enough to use every waiting sheet, replace every spoiled one and end in
   exact balance. If there's nothing to finish, it plans one more block.
+- If a spoiled mark is taken back after the sheet was copied, the sheet and its copy both count. Their
+  form then misses a turn when new sheets are dealt, so that the others catch up.
 - The run order stops at the first session that needs a sheet which hasn't been planned. A waiting
   sheet may still be printed by number, run out of turn and marked.
 - To change a sheet from done to spoiled or back, unmark it first. Repeating a mark is allowed, and

@@ -69,9 +69,9 @@ on the length, so `check` suggests nearby lengths that need fewer volunteers.
   whichever sheets are spoiled. It doesn't cover a sheet that's run out of turn, or taking back a
   mark of done.
 - **Repair.** The run order always takes the form that has been done least, and goes as far as the
-  book's sheets allow. After any mix of spoiled, skipped and corrected sheets, completing the
-  sessions of a `plan` with no count ends in exact balance. The number of sessions that `status` says
-  are still needed is zero only if the balance is exact.
+  book's sheets allow. After any mix of spoiled, skipped and corrected sheets, completing all
+  that a `plan` with no count says to run ends in exact balance. The number of sessions that `status`
+  says are still needed is zero only if the balance is exact.
 - **Planning.** After `plan COUNT`, the run order has at least COUNT sheets, and if it had them
   already, nothing is added. Planning never changes or removes a sheet or its mark, and a copy has
   the very trials of its original.
@@ -95,7 +95,8 @@ passes this check is only tested.
 
 **Only tested:**
 - Of one form's sheets, the earliest dealt is run first, and counts toward the earliest block. A
-  `plan` with no count uses every waiting sheet and replaces every spoiled one.
+  `plan` with no count uses every waiting sheet and replaces every spoiled one, and repeating it adds
+  nothing.
 - If sheets are run in the planned order, and each spoiled one is replaced before going on, the
   conditions come equally often in each position, to within one.
 - Which condition follows which, and how early or late each item comes, even out as sheets add up.

@@ -9,6 +9,8 @@ pub data Sheet {
   form: Size,
   // the first sheet with these trials, if this one replaces a spoiled one
   copy_of: Positive? = none,
+  // how many forms missed their turn just before this original, since they had enough sheets
+  turns_skipped: Positive? = none,
   outcome: Outcome = :waiting,
   trials: List<Trial>,
 }
@@ -21,7 +23,8 @@ pub type Book { pub readonly study: Study, pub readonly sheets: List<Sheet> }
   claim has_distinct_names(@study)
   // No condition runs longer than the streak.
   claim every sheet in @sheets { has_no_long_run(sheet.trials, @study.streak) }
-  // The originals take the forms in turn, and a copy has the very trials of an earlier original.
+  // The originals take the forms in turn, or say how many they skip. A copy has the very trials of
+  // an earlier original.
   claim every at, sheet in @sheets { can_follow(@study, @sheets[..at], sheet) }
   // Nothing changes the study or a sheet's trials, or takes a sheet away.
   claim every method { @continues(old self) }
@@ -41,7 +44,10 @@ pub spec fn has_its_form(study: Study, sheet: Sheet) -> Bool {
     and is_permutation(sheet.trials, Shape.of(study).walk(first, first + study.length))
 }
 
-pub spec fn originals_in(sheets: [Sheet]) -> Int { sheets.count(sheet => sheet.copy_of is none) }
+// How many turns the forms have had, counting those that were skipped.
+pub spec fn turns_in(sheets: [Sheet]) -> Int {
+  sheets.sum(sheet => if sheet.copy_of is none { 1 + (sheet.turns_skipped else 0) } else { 0 })
+}
 
 // Whether a sheet could be the next to be added after these.
 pub spec fn can_follow(study: Study, earlier: [Sheet], sheet: Sheet) -> Bool {
@@ -51,7 +57,9 @@ pub spec fn can_follow(study: Study, earlier: [Sheet], sheet: Sheet) -> Bool {
       and original.form == sheet.form
       and original.trials == sheet.trials
   } else {
-    sheet.form == originals_in(earlier) % Shape.of(study).form_count()
+    skipped = sheet.turns_skipped else 0
+    skipped < Shape.of(study).form_count()
+      and sheet.form == (turns_in(earlier) + skipped) % Shape.of(study).form_count()
   }
 }
 
@@ -139,16 +147,18 @@ pub fn Book.restore(take study: Study, take sheets: List<Sheet>) -> Book {
   if study.repeats_a_name() { fail RepeatedName {} }
 
   block_size = Shape.of(study).block_size()
-  var book = Book.new(study), originals = 0
+  var book = Book.new(study), turns = 0
   for at, sheet in take sheets {
     invariant book.study == old study and book.sheets == (old sheets)[..at]
-    invariant originals == originals_in(book.sheets)
+    invariant turns == turns_in(book.sheets)
 
     is_in_sequence = if sheet.copy_of is some(number) {
       book.is_copy(sheet, number)
     } else {
-      originals += 1
-      sheet.form == (originals - 1) % block_size
+      skipped = sheet.turns_skipped else 0
+      if skipped >= block_size { fail DamagedSheet { number: at + 1 } }
+      turns += skipped + 1
+      sheet.form == (turns - 1) % block_size
     }
 
     if not is_in_sequence or not follows_rules(book.study, sheet) {

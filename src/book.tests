@@ -39,3 +39,10 @@ test "originals come in the order of their forms, and a copy matches an earlier 
   expect not restores([sheet, Sheet { ..sheet, copy_of: 1 }, Sheet { ..sheet, copy_of: 2 }])
   expect not restores([sheet, Sheet { ..first_form([2, 1, 0, 3]), copy_of: 1 }])
 }
+
+test "an original may skip forms, if it says how many and that's less than a block" {
+  sheet = first_form([0, 1, 2, 3])
+  expect restores([sheet, Sheet { ..sheet, turns_skipped: 1 }])
+  expect not restores([Sheet { ..sheet, turns_skipped: each(1, 2, Int.max_value()) }])
+  expect not restores([sheet, Sheet { ..sheet, turns_skipped: 1 }, sheet])
+}

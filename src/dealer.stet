@@ -43,7 +43,10 @@ pub fn Dealer.new(study: Study) -> Dealer {
   }
 }
 
-pub fn Dealer.next_form(self) -> Size { @form_after(@begun) }
+// How many other forms have their turns before this one's next.
+pub fn Dealer.turns_until(self, form: Size) -> Size {
+  (form - @form_after(@begun)).floor_mod(@shape.block_size())
+}
 
 fn Dealer.form_after(self, round: Round) -> Size { (@settled + round.size) % @shape.block_size() }
 
@@ -61,6 +64,18 @@ pub fn Dealer.deal(edit self) -> List<Trial> {
 
   @record(trials)
   trials
+}
+
+// Moves past sheets that aren't wanted. They're dealt all the same, to keep the rounds whole.
+pub fn Dealer.skip(edit self, sheets: Size) {
+  claim @shape == old @shape and @settled + @begun.size == old @settled + (old @begun).size + sheets
+
+  for skipped in 0..sheets {
+    invariant @shape == old @shape
+    invariant @settled + @begun.size == old @settled + (old @begun).size + skipped
+
+    _ = @deal()
+  }
 }
 
 // Moves past a sheet. To carry on from an earlier run, give it each sheet that was dealt then.

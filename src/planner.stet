@@ -5,7 +5,7 @@
 // order that was lost repairs the order effects too.
 part proofs/planner
 
-import ./book { Book, Sheet, originals_in }
+import ./book { Book, Sheet, turns_in }
 import ./dealer { Dealer }
 import ./forms { Shape }
 import ./study { Positive }
@@ -42,6 +42,13 @@ type Queue {
   uses: List<Int>,  // for each form, the sheets that are done or have had their turn
   // For each form, the sheets that are waiting and the spoiled ones that need a copy, in order.
   stock: List<Deque<Positive>>,
+}
+
+// Whether this many sessions, taken in turn, would use all of the stock.
+spec fn Queue.is_used_up_by(self, sessions: Int) -> Bool {
+  every form, numbers in @stock {
+    @uses[form] + numbers.size <= after_turns(@uses, sessions)[form]
+  }
 }
 
 fn Queue.new(book: Book) -> Queue {
@@ -92,35 +99,49 @@ pub fn plan(edit book: Book, count: Positive) {
     book.sheets == old book.sheets
   }
 
-  var queue = Queue.new(book), dealer = Dealer.new(book.study)
-  for at, sheet in book.sheets {
-    invariant dealer.is_at(book.study, originals_in(book.sheets[..at]))
+  // A plan with no count lists those sessions and no more.
+  claim if sessions_to_finish(old book) returns needed and needed == count {
+    if run_order(book) returns ready { ready.size == count }
+  }
 
-    if sheet.copy_of is none { dealer.record(sheet.trials) }
+  var queue = Queue.new(book), dealer = Dealer.new(book.study)
+  spec first = queue
+  for at, sheet in book.sheets {
+    invariant dealer.is_at(book.study, turns_in(book.sheets[..at]))
+
+    if sheet.copy_of is none {
+      dealer.skip(sheet.turns_skipped else 0)
+      dealer.record(sheet.trials)
+    }
   }
 
   // The sheets that these sessions will use, which shows that the run order can get that far.
   spec var order: List<Positive> = []
   for session in 0..count {
-    invariant dealer.is_at(book.study, originals_in(book.sheets))
+    invariant dealer.is_at(book.study, turns_in(book.sheets))
     invariant book.done_counts() == (old book).done_counts()
     invariant order.size == session and queue.uses == after_turns(book.done_counts(), session)
     invariant can_run(book, order) and is_stock_of(book, queue.stock, order)
     invariant identical(book, old book) or reaches_at_most(old book, count - 1)
 
+    // Nothing is dealt into stock, so it only runs down.
+    invariant every each, numbers in queue.stock {
+      numbers.size <= max(first.uses[each] + first.stock[each].size - queue.uses[each], 0)
+    }
+
     form = take_turn(edit queue.uses)
 
-    // This deals one sheet, unless a correction has left some form with one more than was planned.
-    while queue.stock[form].is_empty() {
-      invariant dealer.is_at(book.study, originals_in(book.sheets))
-      invariant book.done_counts() == (old book).done_counts()
-
+    if queue.stock[form].is_empty() {
       spec before = book
       spec stock = queue.stock
       proof front_decides(book, stock, order)
-      dealt_form = dealer.next_form()
-      queue.stock[dealt_form].push_back(book.add(Sheet { form: dealt_form, trials: dealer.deal() }))
-      proof add_original(before, book, stock, queue.stock, order, dealt_form)
+
+      // If a sheet and its copy both count, their form is one ahead, and has to miss a turn.
+      skipped = dealer.turns_until(form)
+      dealer.skip(skipped)
+      dealt = Sheet { form, turns_skipped: Positive.of(skipped), trials: dealer.deal() }
+      queue.stock[form].push_back(book.add(dealt))
+      proof add_original(before, book, stock, queue.stock, order, form)
     }
 
     spec before = book
@@ -129,7 +150,7 @@ pub fn plan(edit book: Book, count: Positive) {
     number = queue.stock[form].pop_front() else panic("it was just stocked")
     sheet = book.sheets[number - 1]
     if sheet.outcome is :spoiled {
-      _ = book.add(Sheet { form, copy_of: number, trials: sheet.trials })
+      _ = book.add(Sheet { form, copy_of: number, turns_skipped: none, trials: sheet.trials })
       proof take_copy(before, book, stock, queue.stock, order, book.sheets.size)
       spec order = order + [book.sheets.size]
     } else {
@@ -139,16 +160,24 @@ pub fn plan(edit book: Book, count: Positive) {
   }
 
   proof run_order_reaches(book, order)
+  proof front_decides(book, queue.stock, order)
+  prove if first.is_used_up_by(count) { reaches_at_most(book, count) }
 }
 
 // The number of sessions that would use up what's waiting, replace what's spoiled and end in exact
 // balance. If there's nothing to finish, it's one more block.
 pub fn sessions_to_finish(book: Book) -> Positive {
   claim are_level(after_turns(book.done_counts(), result))
+  claim Queue.new(book).is_used_up_by(result)
 
   queue = Queue.new(book)
   var blocks = 0
-  for form, used in queue.uses { blocks = max(blocks, used + queue.stock[form].size) }
+  for form, used in queue.uses {
+    invariant every each in 0..form { queue.uses[each] + queue.stock[each].size <= blocks }
+
+    blocks = max(blocks, used + queue.stock[form].size)
+  }
+
   missing = queue.uses.sum(used => blocks - used)
   proof if missing > 0 {
     turns_end_level(queue.uses, blocks, missing)

@@ -52,7 +52,22 @@ test "if a spoiled sheet turns out to be good after its copy was run, the others
   mark_all(edit book, [1, 2, 3, 4, 5], :done)
   expect sessions_to_finish(book) == 3
   plan(edit book, 3)
-  expect run_order(book) == [7, 8, 9, 6]
+  expect run_order(book) == [6, 7, 8]
+  expect book.sheets[5..].map(sheet => sheet.trials)
+    == planned(8).sheets[5..].map(sheet => sheet.trials)
+}
+
+test "after a form has missed a turn, it makes no difference how many are planned at a time" {
+  var book = planned(4)
+  twin = each(1..=4)
+  book.mark(twin, :spoiled)
+  plan(edit book, 4)
+  book.mark(twin, :waiting)
+
+  var stepwise = copy book
+  for count in 1..=16 { plan(edit stepwise, count) }
+  plan(edit book, 16)
+  expect stepwise.sheets == book.sheets and book.sheets.size == 16
 }
 
 // The rest check the rules in NOTES.md on whole studies, from the trials alone.

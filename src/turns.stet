@@ -73,7 +73,7 @@ pub proof fn turns_fill_up(uses: [Int], level: Int, turns: Int) {
 pub proof fn turns_end_level(uses: [Int], level: Int, turns: Int) {
   require every count in uses { count <= level }
   require turns == uses.sum(count => level - count)
-  claim are_level(after_turns(uses, turns))
+  claim every count in after_turns(uses, turns) { count == level }
 
   turns_fill_up(uses, level, turns)
 }

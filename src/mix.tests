@@ -38,3 +38,11 @@ test "with awkward numbers, every condition on a sheet still has both kinds" {
     expect Set.of(kinds).size == 2 * conditions
   }
 }
+
+test "with six conditions and six trials, no volunteer gets only pictures or only sounds" {
+  study = mixed(sample(24, 6, 6))
+  shape = Shape.of(study)
+  for form in 0..shape.block_size() {
+    expect Set.of(shape.trials(form).map(trial => study.items[trial.item].kind)).size == 2
+  }
+}

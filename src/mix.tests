@@ -1,15 +1,20 @@
 import ./forms { Shape }
 import ./samples { sample }
+import ./study { Trial }
+
+fn with_sounds(take study: Study, sounds: Int) -> Study {
+  for at in 0..study.items.size {
+    study.items[at].kind = if at < sounds { :sound } else { :picture }
+  }
+
+  study
+}
 
 test "mixing keeps every item, whatever the share of sounds" {
   for total in 1..=14 {
     for sounds in 0..=total {
       for conditions in 1..=5 {
-        var study = sample(total, conditions, 1)
-        for at in 0..total {
-          study.items[at].kind = if at < sounds { :sound } else { :picture }
-        }
-
+        study = with_sounds(sample(total, conditions, 1), sounds)
         expect mixed(study).items.sorted_by(item => item.name[..])
           == study.items.sorted_by(item => item.name[..])
       }
@@ -44,5 +49,38 @@ test "with six conditions and six trials, no volunteer gets only pictures or onl
   shape = Shape.of(study)
   for form in 0..shape.block_size() {
     expect Set.of(shape.trials(form).map(trial => study.items[trial.item].kind)).size == 2
+  }
+}
+
+fn sounds_in(study: Study, trials: [Trial]) -> Int {
+  trials.count(trial => study.items[trial.item].kind is :sound)
+}
+
+// Whether these trials are less than three sounds away from their share.
+fn has_its_share(study: Study, sounds: Int, trials: [Trial]) -> Bool {
+  total = study.items.size
+  (sounds_in(study, trials) * total - sounds * trials.size).abs() < 3 * total
+}
+
+test "in every small design, each sheet and each of its conditions gets about its share of sounds" {
+  set_time_limit(120s)
+  conditions = each(1..=10)
+  for total in 1..=24 {
+    for sounds in 0..=total {
+      study = mixed(with_sounds(sample(total, conditions, 1), sounds))
+      for length in 1..=total {
+        shape = Shape { items: total, conditions, length }
+        for form in 0..shape.block_size() {
+          trials = shape.trials(form)
+          expect has_its_share(study, sounds, trials)
+          if 2 * sounds == total and length >= 4 { expect 0 < sounds_in(study, trials) < length }
+          for group in trials
+              .sorted_by(trial => trial.condition)
+              .chunks_by(trial => trial.condition) {
+            expect has_its_share(study, sounds, group)
+          }
+        }
+      }
+    }
   }
 }

@@ -100,8 +100,10 @@ passes this check is only tested.
 - If sheets are run in the planned order, and each spoiled one is replaced before going on, the
   conditions come equally often in each position, to within one.
 - Which condition follows which, and how early or late each item comes, even out as sheets add up.
-  Each sheet and condition gets about its share of pictures and sounds. These are close and not
-  exact, and `status` shows how close the first two are.
+  These are close and not exact, and `status` shows how close.
+- Each sheet, and each condition on it, gets about its share of pictures and sounds. In every design
+  of up to 24 items and 10 conditions, it's at worst three off, to the nearest whole number. If half of
+  those items are sounds, a sheet of four trials or more has both kinds.
 - Each item follows each condition about equally often, within the limit below. In the forest study,
   an item's counts differ by at most 6 after 60 sheets. If the sheets in a book lean, new ones make up
   for it, which in short sessions can take twice as many again. This is also counted on the completed

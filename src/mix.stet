@@ -28,11 +28,21 @@ pub fn mixed(study: Study) -> Study {
     width = min(columns, total - items.size)
     sounds_before = sound_count - sounds.size
     share = sound_count * (items.size + width) / total - sounds_before
-    for column in 0..width {
-      edit pile = if (column - sounds_before).floor_mod(width) < share { sounds } else { pictures }
+    for turn in turns_of_columns(width) {
+      edit pile = if (turn - sounds_before).floor_mod(width) < share { sounds } else { pictures }
       items.push(pile.pop() else panic("the shares add up to the piles"))
     }
   }
 
   Study { ..study, items }
+}
+
+// When each column has its turn at the sounds. From left to right, a row's sounds would be side by
+// side, and a short session could have nothing else. So the turns jump about: eight columns go in
+// the order 0, 4, 2, 6, 1, 5, 3, 7.
+fn turns_of_columns(width: Size) -> List<Int> {
+  var turns = List.filled(width, 0)
+  in_turn = List.filled_by(width, column => column).sorted_by(column => u64(column).reverse_bits())
+  for turn, column in in_turn { turns[column] = turn }
+  turns
 }

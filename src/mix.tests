@@ -56,10 +56,10 @@ fn sounds_in(study: Study, trials: [Trial]) -> Int {
   trials.count(trial => study.items[trial.item].kind is :sound)
 }
 
-// Whether these trials are less than three sounds away from their share.
+// Whether these trials are within three sounds of their share, once that's rounded.
 fn has_its_share(study: Study, sounds: Int, trials: [Trial]) -> Bool {
   total = study.items.size
-  (sounds_in(study, trials) * total - sounds * trials.size).abs() < 3 * total
+  (sounds_in(study, trials) * total - sounds * trials.size).abs() * 2 < 7 * total
 }
 
 test "in every small design, each sheet and each of its conditions gets about its share of sounds" {

@@ -45,6 +45,11 @@ test "a mistyped heading isn't taken for an item" {
   expect parse(small + "sounds\n[pa] syllable").items.size == 4
 }
 
+test "a heading with a note after it isn't taken for an item" {
+  expect mistake_in(small.replace("[sounds]", "[sounds] # from the river"))
+    == "8: expected [conditions], [pictures] or [sounds]"
+}
+
 test "a design that's unfinished or can't be met is refused" {
   expect mistake_in("") == "0: say how many trials a session has, as in length: 12"
   expect mistake_in("length: 1")

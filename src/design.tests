@@ -50,6 +50,33 @@ test "a heading with a note after it isn't taken for an item" {
     == "8: expected [conditions], [pictures] or [sounds]"
 }
 
+test "a heading is read or refused, however it's written and whatever follows it" (note: Text) {
+  name = each(Section.all).name
+  singular = name.trim_suffix("s")
+  rest = note.replace("\n", " ")
+  line = each(
+    "[{name}]{rest}",
+    "[ {name.upper_ascii()}\u{a0}] {rest}",
+    "{name}]{rest}",
+    "{name}:{rest}",
+    "{name}\u{a0}: {rest}",
+    "[{singular}]{rest}",
+    "{singular}:",
+    "[{singular}",
+  )
+  study = parse(small + line) catch mistake {
+    expect mistake.line == 10
+    return
+  }
+
+  expect study == parse(small)
+}
+
+test "a name that only resembles a heading is kept" {
+  name = each("sound: on", "picture [1].jpg", "sounds of rain", "[soundscape] 2", "a:", "take #2")
+  expect parse(small + name).items[2].name == name
+}
+
 test "a design that's unfinished or can't be met is refused" {
   expect mistake_in("") == "0: say how many trials a session has, as in length: 12"
   expect mistake_in("length: 1")

@@ -5,7 +5,7 @@ import ./study { Item, Positive, Study, has_distinct_names, key_of }
 // A mistake in a design. One that's about the whole file has no line.
 pub data Mistake { line: Int? = none, message: Text }
 
-const heading_marks = ascii_set("[]: ")
+const heading_marks = ascii_set("[]:")
 
 type Section = conditions | pictures | sounds
 type Setting = title | length | streak | seed
@@ -68,11 +68,19 @@ fn Draft.read_line(edit self, text: Str, line: Int) {
   }
 }
 
-// This includes slips such as "sounds:", which would otherwise be dealt to volunteers as an item.
+// This includes slips such as "sound:" and "[sounds] # new", which would otherwise be dealt to
+// volunteers as items. But "sound: on" could well be a condition.
 fn is_meant_as_heading(text: Str) -> Bool {
-  bare = text.trim_chars(heading_marks)
-  (text.starts_with("[") and text.ends_with("]"))
-    or (bare != text and Section.from_name(bare.lower_ascii()) is not none)
+  packed = unicode.words(text).join("").lower_ascii()
+  bare = packed.trim_chars(heading_marks)
+  (packed.starts_with("[") and packed.ends_with("]")) or Section.all.any(section => {
+    plural = section.name
+    singular = plural.trim_suffix("s")
+    (bare != packed and (bare == plural or bare == singular))
+      or ["[{plural}]", "[{singular}]", "{plural}]", "{plural}:"].any(
+        start => packed.starts_with(start)
+      )
+  })
 }
 
 // Splits a line such as "length: 12".

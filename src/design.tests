@@ -26,6 +26,11 @@ test "an item that's listed twice is refused, however it's typed" {
   expect mistake_in(small + name) == "10: {name} is already listed on line 7"
 }
 
+test "a list from another file may bring its byte order mark, and still can't repeat an item" {
+  expect mistake_in(small + "\u{feff}frog") == "10: frog is already listed on line 9"
+  expect parse(small.replace("[sounds]", "\u{feff}[sounds]")) == parse(small)
+}
+
 test "a mistake on a line is reported with its number" {
   expect mistake_in(small.replace("rain", "Quiet")) == "5: Quiet is already listed on line 4"
   expect mistake_in(small + "seed: 3") == "10: settings go at the top, above the lists"

@@ -31,6 +31,46 @@ test "a list from another file may bring its byte order mark, and still can't re
   expect parse(small.replace("[sounds]", "\u{feff}[sounds]")) == parse(small)
 }
 
+// A byte order mark, a soft hyphen, spaces and joiners of no width, a variation selector, a filler.
+const unseen: List<Text> = [
+  "\u{feff}",
+  "\u{ad}",
+  "\u{200b}",
+  "\u{200c}",
+  "\u{200d}",
+  "\u{2060}",
+  "\u{fe0f}",
+  "\u{3164}",
+]
+
+// Every text that has this mark before or after one of the line's characters.
+fn with_mark(line: Str, mark: Str) -> List<Text> {
+  starts = unicode.char_indices(line).map(((at, _)) => Int(at)) + [line.size]
+  starts.map(at => "{line[..at]}{mark}{line[at..]}")
+}
+
+test "a line that looks like an earlier name is refused, whatever can't be seen in it" {
+  design = small + "red mãe\n"
+  name = each("red mãe", "Red ma\u{303}e", "red  mãe", "red\u{a0}mãe", "red \u{202f}mãe")
+  for line in [name] + with_mark(name, each(unseen)) {
+    expect mistake_in(design + line).ends_with(" is already listed on line 10")
+  }
+}
+
+test "a line that looks like a heading, a setting, a comment or nothing is never an item" {
+  plain = each("[pictures]", "sounds:", "seed: 3", "# note", "", "  ")
+  for line in with_mark(plain, each(unseen)) {
+    expect mistake_in(small + line) == mistake_in(small + plain)
+    study = parse(small + line + "\nowl") catch _ { continue }
+    expect study == parse(small + plain + "\nowl")
+  }
+}
+
+test "a name keeps its spaces and joiners, since it may be a file's" {
+  name = each("tree  frog", "tree\u{a0}frog", "fro g", "a\u{200c}b", "\u{2764}\u{fe0f}")
+  expect parse(small + name).items[2].name == name
+}
+
 test "a mistake on a line is reported with its number" {
   expect mistake_in(small.replace("rain", "Quiet")) == "5: Quiet is already listed on line 4"
   expect mistake_in(small + "seed: 3") == "10: settings go at the top, above the lists"

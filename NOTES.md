@@ -28,6 +28,9 @@ None.
   overwrites a file.
 - Two items can't have the same name, even a picture and a sound, and nor can two conditions.
   Capitals and the way that an accent was typed don't make names different, but accents do.
+- A line of a design is read as it looks: invisible characters, and the kind or number of spaces
+  between words, don't make a name new or hide a heading. A name still keeps them, apart from a byte
+  order mark at its start.
 - A heading has a line to itself. A line that looks like a slip for one, such as `[sounds] # new`,
   `sounds: a.wav` or `sound:`, is refused, and so is any other name that's wholly in brackets.
 - A study may have just one condition, if its streak is at least its length.

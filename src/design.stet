@@ -32,18 +32,20 @@ pub fn parse(text: Str) -> Study {
   claim if succeeds { has_distinct_names(result) }
 
   var draft = Draft {}
-  for index, line in text.trim_prefix("\u{feff}").lines() {
-    draft.read_line(unicode.trim(line), index + 1)
+  for index, line in text.lines() {
+    // Files that were joined together may each begin with a byte order mark.
+    draft.read_line(unicode.trim(line.trim_prefix("\u{feff}")), index + 1)
   }
 
   draft.finish()
 }
 
 fn Draft.read_line(edit self, text: Str, line: Int) {
-  if text.is_empty() or text.starts_with("#") { return }
-  if is_meant_as_heading(text) {
+  seen = as_seen(text)
+  if seen.is_empty() or seen.starts_with("#") { return }
+  if is_meant_as_heading(seen) {
     @section = Section.all.first_where(
-      section => text.replace(" ", "").lower_ascii() == "[{section.name}]"
+      section => seen.replace(" ", "").lower_ascii() == "[{section.name}]"
     ) else fail Mistake { line, message: "expected [conditions], [pictures] or [sounds]" }
     return
   }
@@ -51,7 +53,7 @@ fn Draft.read_line(edit self, text: Str, line: Int) {
   section = @section else return @read_setting(text, line)
 
   // Otherwise a misplaced setting would be dealt to volunteers as a picture or a sound.
-  if as_setting(text) is not none {
+  if as_setting(seen) is not none {
     fail Mistake { line, message: "settings go at the top, above the lists" }
   }
 
@@ -68,10 +70,16 @@ fn Draft.read_line(edit self, text: Str, line: Int) {
   }
 }
 
+// What a person would see: nothing that's invisible, and one plain space between words.
+fn as_seen(text: Str) -> Text {
+  visible = unicode.split_where(text, char => unicode.is_default_ignorable(char)).join("")
+  unicode.words(visible).join(" ")
+}
+
 // This includes slips such as "sound:" and "[sounds] # new", which would otherwise be dealt to
 // volunteers as items. But "sound: on" could well be a condition.
 fn is_meant_as_heading(text: Str) -> Bool {
-  packed = unicode.words(text).join("").lower_ascii()
+  packed = text.replace(" ", "").lower_ascii()
   bare = packed.trim_chars(heading_marks)
   (packed.starts_with("[") and packed.ends_with("]")) or Section.all.any(section => {
     plural = section.name
@@ -124,14 +132,16 @@ fn check_printable(text: Str, line: Int) {
 }
 
 // Refuses a name that was already listed, even in other capitals or with its accents typed another
-// way, since a volunteer could then meet that item twice.
+// way, or that only prints like one, since a volunteer could then meet that item twice.
 fn note_name(edit lines: Map<Text, Int>, name: Str, line: Int) {
   key = unicode.name_key(name)
-  if lines.get(key) is some(first) {
+  key_as_seen = unicode.name_key(as_seen(name))
+  if (lines.get(key) else lines.get(key_as_seen)) is some(first) {
     fail Mistake { line, message: "{name} is already listed on line {first}" }
   }
 
   lines[key] = line
+  lines[key_as_seen] = line
 }
 
 fn Draft.finish(self) -> Study {

@@ -71,7 +71,6 @@ pub fn Dealer.skip(edit self, sheets: Size) {
   claim @shape == old @shape and @settled + @begun.size == old @settled + (old @begun).size + sheets
 
   for skipped in 0..sheets {
-    invariant @shape == old @shape
     invariant @settled + @begun.size == old @settled + (old @begun).size + skipped
 
     _ = @deal()

@@ -161,6 +161,8 @@ pub fn plan(edit book: Book, count: Positive) {
 
   proof run_order_reaches(book, order)
   proof front_decides(book, queue.stock, order)
+
+  // With no stock left, the run order can't go past these sessions.
   prove if first.is_used_up_by(count) { reaches_at_most(book, count) }
 }
 

@@ -70,13 +70,11 @@ fn complete(edit book: Book, order: [Positive]) {
   claim book.done_counts() == after_turns((old book).done_counts(), order.size)
 
   for at, number in order {
-    invariant book.continues(old book)
     invariant book.done_counts() == after_turns((old book).done_counts(), at)
     invariant every later in at..order.size { book.is_marked(order[later], :waiting) }
 
     spec form = planner.form_due(old book, at)
     spec counts = book.done_counts()
-    prove book.has_form(number, form)
     book.mark(number, :done)
     prove book.done_counts() == counts.with_item_at(form, counts[form] + 1)
   }

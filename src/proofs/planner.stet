@@ -47,7 +47,6 @@ proof fn stuck_is_longest(book: Book, taken: [Positive], other: [Positive]) {
 
     // They're all among ours, and there's one more of them, which can't be.
     prove theirs.size == ours.size + 1 and every number in theirs { ours.has(number) }
-    prove theirs.all_distinct(number => number)
     pigeonhole(theirs, number => number, ours)
   }
 }

@@ -1,7 +1,20 @@
 # Notes
 
 ## Open questions
-None.
+- **Should a copy be withdrawn if its original turns out to be good?** For now it stays in the run
+  order, so nothing printed is wasted. But then one order is run twice and another is skipped. After a
+  few such corrections in 60 sessions, the counts of a condition in a position were up to 6 apart, and
+  no plan repairs that. Withdrawing a copy that hasn't been run would avoid some of it.
+- **Is it enough that each item's mean position is even?** That's how rule 7 is read. With 2 conditions,
+  a streak of 1 and an odd length, some items may never come first: with 9 items at length 3, three are
+  always in the middle. `check` could warn of that, and of the two kinds of design in README.md.
+- **Are names that differ only in the kind of apostrophe the same?** For now `ka'a` and `ka’a` are two
+  items, so a volunteer could meet both. They could be refused, but a spelling may use both marks.
+- **Where does a comment begin?** For now, at a # that starts a line, and nowhere else. So an item named
+  `#ff0000` is left out without a word, and `owl.wav # new` is a name. Either could be refused.
+- **Should `status` say when sheets that were run out of turn happen to balance?** It counts the
+  sessions that complete blocks need, which can be more than the trials need. With 5 items, 3 conditions
+  and length 2, after sheets 1-12 and 14-16, it asks for 15 more, though every count in a condition is 2.
 
 ## Rules that must always hold
 1. No volunteer meets the same item twice.

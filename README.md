@@ -98,8 +98,8 @@ passes this check is only tested.
   `plan` with no count uses every waiting sheet and replaces every spoiled one, and repeating it adds
   nothing.
 - If sheets are run in the planned order, and each spoiled one is replaced before going on, the
-  conditions come equally often in each position, to within one. That no longer holds once a sheet and
-  its copy have both been completed.
+  conditions come equally often in each position, to within one. That no longer holds once you take
+  back the spoiled mark of a sheet that has been copied.
 - Which condition follows which, and each item's mean position, even out as sheets add up. These are
   close and not exact, and `status` shows how close. An item needn't be in each position equally often.
 - Each sheet, and each condition on it, gets about its share of pictures and sounds. In every design
@@ -109,7 +109,8 @@ passes this check is only tested.
   an item's counts differ by at most 6 after 60 sheets. If the sheets in a book lean, new ones make up
   for it, which in short sessions can take twice as many again. This is also counted on the completed
   sheets of books in which one sheet in four was spoiled and replanned.
-- Reading the design, where a name that only looks like another is refused too.
+- Reading the design, which also refuses a name that's the same as another but for its spacing or an
+  invisible character.
 - Reading the command line, including sheet numbers, and all that's printed or exported. The pages,
   the run order and the export's blocks are compared with a plain model.
 - Writing the file. A change to the book is saved whole or not at all, even in a power cut or with two

@@ -1,46 +1,44 @@
 # Notes
 
 ## Open questions
-- **Should a copy be withdrawn if its original turns out to be good?** For now it stays in the run
-  order, so nothing printed is wasted. But then one order is run twice and another is skipped. After a
-  few such corrections in 60 sessions, the counts of a condition in a position were up to 6 apart, and
-  no plan repairs that. Withdrawing a copy that hasn't been run would avoid some of it.
-- **Is it enough that each item's mean position is even?** That's how rule 7 is read. With 2 conditions,
-  a streak of 1 and an odd length, some items may never come first: with 9 items at length 3, three are
-  always in the middle. `check` could warn of that, and of the two kinds of design in README.md.
-- **Are names that differ only in the kind of apostrophe the same?** For now `ka'a` and `ka’a` are two
-  items, so a volunteer could meet both. They could be refused, but a spelling may use both marks.
-- **Where does a comment begin?** For now, at a # that starts a line, and nowhere else. So an item named
-  `#ff0000` is left out without a word, and `owl.wav # new` is a name. Either could be refused.
-- **Should `status` say when sheets that were run out of turn happen to balance?** It counts the
-  sessions that complete blocks need, which can be more than the trials need. With 5 items, 3 conditions
-  and length 2, after sheets 1-12 and 14-16, it asks for 15 more, though every count in a condition is 2.
+- **Should two waiting make-up sheets for the same trial both be in the run order?** That happens if
+  make-up sheet 7 is spoiled, `makeup` deals 8, and 7 is unmarked. For now both are listed and counted
+  as sessions, since each stands in for something owed. Once either is done, the other drops out.
+- **Should a `plan` with no count deal a new block while trials still need `makeup`?** For now it does,
+  if there's nothing else to finish, and says how many need it.
 
 ## Rules that must always hold
-1. No volunteer meets the same item twice.
-2. No condition runs longer than the streak that I allowed.
-3. In each complete block of sheets, every item appears in every condition exactly equally often.
-4. However few volunteers come, the sheets that they ran in the planned order are as balanced as
-   that many sheets can be.
-5. Replanning never alters a session that was already run, or a sheet that I've printed.
+1. No volunteer meets the same item twice, on any sheet.
+2. No condition runs longer than the streak that I allowed, on any sheet.
+3. In each complete block of sheets, the trials that count have every item in every condition exactly
+   equally often.
+4. However few volunteers come, the ordinary sheets that they ran in the planned order, taken whole,
+   are as balanced as that many sheets can be.
+5. Replanning never alters a session that was already run, or a sheet that I've printed. A make-up
+   sheet never changes once it's dealt.
 6. After sheets are spoiled or skipped, the next ones make up for what's missing.
-7. No item or condition keeps coming early, or late, or after the same condition. Each item follows
-   each condition about equally often, or as nearly as the design allows.
+7. On the ordinary sheets, no item or condition keeps coming early, or late, or after the same
+   condition. Each item follows each condition about equally often, or as nearly as the design allows.
+8. No lost trial is forgotten or counted twice. `status` never reports exact balance while one is owed.
 
 ## Other rules
 - One streak holds for every condition. There's no limit on pictures or sounds in a row.
-- A session that's broken off is wholly spoiled: none of its trials count, and another volunteer does
-  the whole sheet.
+- None of a spoiled sheet's trials count. To keep part of a session, mark it done and the rest lost.
 - Nobody takes part twice, even after a spoiled session. The program keeps nothing about people, so
   it's for the researcher to give each volunteer one sheet.
 - What an item follows is the condition of the trial just before it, even if that's its own. The
   first trial of a sheet follows nothing.
+- For rule 7, it's enough that each item's mean position is even. With 2 conditions, a streak of 1 and
+  an odd length, some items may never come first.
 - Rules 4 and 7 assume that a spoiled sheet is replaced before the sheets after it are run.
   Otherwise the gap stays until its replacement is run.
 - `start` copies the design into the book, so later edits to the design change nothing. It never
   overwrites a file.
 - Two items can't have the same name, even a picture and a sound, and nor can two conditions.
-  Capitals and the way that an accent was typed don't make names different, but accents do.
+  Capitals and the way that an accent was typed don't make names different, but accents do, and so
+  does the kind of apostrophe.
+- A comment begins at a # that starts a line, and nowhere else. So `#ff0000` is left out, and
+  `owl.wav # new` is a name.
 - A line of a design is read as it looks: invisible characters, and the kind or number of spaces
   between words, don't make a name new or hide a heading. A name still keeps them, apart from a byte
   order mark at its start.
@@ -50,16 +48,35 @@
 - The seed is 1 unless the design gives one.
 - `plan COUNT` makes sure that the next COUNT sessions have sheets, counting those that are waiting.
   With no count, it plans enough to use every waiting sheet, replace every spoiled one and end in
-  exact balance. If there's nothing to finish, it plans one more block.
-- If a spoiled mark is taken back after the sheet was copied, the sheet and its copy both count. Their
-  form then misses a turn when new sheets are dealt, so that the others catch up.
+  exact balance. If there's nothing to finish, it plans one more block. Make-up sheets in the run order
+  count toward COUNT, and are something to finish, but `plan` never deals or copies one.
+- If a spoiled mark is taken back after the sheet was copied, the copy isn't withdrawn, and both count.
+  Their form then misses a turn when new sheets are dealt, so that the others catch up.
 - The run order stops at the first session that needs a sheet which hasn't been planned. A waiting
   sheet may still be printed by number, run out of turn and marked.
 - To change a sheet from done to spoiled or back, unmark it first. Repeating a mark is allowed, and
   is pointed out. If one number in a command is refused, nothing is marked.
 - Block 1 is the earliest-dealt completed sheet of each form, and so on, with a copy standing in its
   original's place. So a sheet's block in the export can change when an earlier sheet is completed.
-  It's empty for a sheet that isn't in a complete block.
+  A block with an owed trial keeps its number, but isn't complete.
+- `status` counts the sessions that complete blocks need, even if sheets that were run out of turn
+  happen to balance. It adds the make-up sheets in the run order, and those that `makeup` would deal.
+- `lost` and `kept` take one sheet, which has to be done, and may be a make-up sheet. Marking it done
+  again keeps its lost marks, and `unmark` clears them.
+- A lost trial of an ordinary sheet is owed until a done make-up sheet has a stand-in for it that isn't
+  itself lost. A stand-in is for one trial of one ordinary sheet, and never for another like it, even
+  on a copy. A lost filler isn't owed.
+- `makeup` deals one stand-in for each owed trial that has none waiting, on the fewest sheets. Fillers
+  are any items that the sheet doesn't have yet, in the conditions that it has least. The same book
+  always gets the same make-up sheets.
+- Waiting make-up sheets lead the run order, lowest number first. One that stands in for nothing owed
+  is left out, but is still listed as waiting. A spoiled one is never "Not yet replaced".
+- On done sheets, an ordinary trial counts unless it's lost. A stand-in counts while its original is
+  lost and it isn't, and if several could, only the lowest-numbered sheet's does. Fillers never count.
+- The first three rows of the table in `status` use the trials that count, and the others use the done
+  ordinary sheets, whole.
+- The export names a stand-in's original whatever its sheet's outcome. It gives a block only for a
+  trial that counts in a complete one, and a stand-in takes its original's.
 - The export gives names exactly as they were typed, even if a spreadsheet would take one, such as
   "+6 dB", for a formula.
 - A book whose trials break the rules, or that has a name twice, as after an edit by hand, is

@@ -4,6 +4,7 @@ import ./forms { Shape }
 import ./study { Positive, Study, Trial, has_distinct_names, key_of }
 
 pub type Outcome = waiting | done | spoiled
+pub type TrialMark = kept | lost
 
 pub data Sheet {
   form: Size,
@@ -13,6 +14,7 @@ pub data Sheet {
   turns_skipped: Positive? = none,
   outcome: Outcome = :waiting,
   trials: List<Trial>,
+  lost: List<Positive> = [],  // the trials that can't be used, by their printed numbers
 }
 
 pub type Book { pub readonly study: Study, pub readonly sheets: List<Sheet> }
@@ -26,6 +28,7 @@ pub type Book { pub readonly study: Study, pub readonly sheets: List<Sheet> }
   // The originals take the forms in turn, or say how many they skip. A copy has the very trials of
   // an earlier original.
   claim every at, sheet in @sheets { can_follow(@study, @sheets[..at], sheet) }
+  claim every sheet in @sheets { has_sound_marks(sheet) }
   // Nothing changes the study or a sheet's trials, or takes a sheet away.
   claim every method { @continues(old self) }
 
@@ -34,8 +37,20 @@ pub spec fn Book.continues(self, earlier: Book) -> Bool {
   @study == earlier.study
     and @sheets.size >= earlier.sheets.size
     and every at, sheet in earlier.sheets {
-      @sheets[at] == Sheet { ..sheet, outcome: @sheets[at].outcome }
+      @sheets[at] == Sheet { ..sheet, outcome: @sheets[at].outcome, lost: @sheets[at].lost }
     }
+}
+
+// Only a sheet that's done has lost trials. They're among its own, and listed in order.
+pub spec fn has_sound_marks(sheet: Sheet) -> Bool {
+  (sheet.outcome == :done or sheet.lost.is_empty()) and every at, number in sheet.lost {
+    number <= sheet.trials.size and (at == 0 or sheet.lost[at - 1] < number)
+  }
+}
+
+// A sheet keeps its lost marks only while it's done.
+pub spec fn with_outcome(sheet: Sheet, outcome: Outcome) -> Sheet {
+  if outcome == :done { Sheet { ..sheet, outcome } } else { Sheet { ..sheet, outcome, lost: [] } }
 }
 
 pub spec fn has_its_form(study: Study, sheet: Sheet) -> Bool {
@@ -135,6 +150,7 @@ pub spec fn could_be_dealt(study: Study, sheets: [Sheet]) -> Bool {
   has_distinct_names(study) and every at, sheet in sheets {
     has_its_form(study, sheet)
       and has_no_long_run(sheet.trials, study.streak)
+      and has_sound_marks(sheet)
       and can_follow(study, sheets[..at], sheet)
   }
 }
@@ -161,7 +177,7 @@ pub fn Book.restore(take study: Study, take sheets: List<Sheet>) -> Book {
       sheet.form == (turns - 1) % block_size
     }
 
-    if not is_in_sequence or not follows_rules(book.study, sheet) {
+    if not is_in_sequence or not follows_rules(book.study, sheet) or not are_marks_sound(sheet) {
       fail DamagedSheet { number: book.sheets.size + 1 }
     }
 
@@ -178,7 +194,7 @@ fn Book.is_copy(self, sheet: Sheet, number: Positive) -> Bool {
 
 // Returns the new sheet's number.
 pub fn Book.add(edit self, take sheet: Sheet) -> Positive {
-  proved require can_follow(@study, @sheets, sheet)
+  proved require can_follow(@study, @sheets, sheet) and has_sound_marks(sheet)
   claim @sheets == old @sheets + [old sheet] and result == @sheets.size
 
   if not follows_rules(@study, sheet) { panic("a sheet was dealt that breaks the study's rules") }
@@ -191,10 +207,35 @@ pub fn Book.mark(edit self, number: Positive, outcome: Outcome) {
 
   // That sheet gets the mark, and every other keeps its own.
   claim @sheets.size == (old @sheets).size and every at, sheet in old @sheets {
-    @sheets[at].outcome == if at + 1 == number { outcome } else { sheet.outcome }
+    @sheets[at] == if at + 1 == number { with_outcome(sheet, outcome) } else { sheet }
   }
 
-  @sheets[number - 1].outcome = outcome
+  edit sheet = @sheets[number - 1]
+  sheet.outcome = outcome
+  if outcome is not :done { sheet.lost = [] }
+}
+
+pub fn Book.mark_trials(edit self, number: Positive, trials: [Positive], mark: TrialMark) {
+  require number <= @sheets.size, @sheets[number - 1].outcome is :done
+
+  // Those trials get the mark, and nothing else changes.
+  claim @sheets.size == (old @sheets).size and every at, sheet in old @sheets {
+    @sheets[at] == if at + 1 == number { Sheet { ..sheet, lost: @sheets[at].lost } } else { sheet }
+  }
+
+  claim every trial in 1..=@study.length {
+    @sheets[number - 1].lost.has(trial)
+      == if trials.has(trial) { mark == :lost } else { (old @sheets)[number - 1].lost.has(trial) }
+  }
+
+  var lost = List<Positive>()
+  had = @sheets[number - 1].lost
+  for at in 0..@study.length {
+    is_lost = if trials.has(at + 1) { mark is :lost } else { had.has(at + 1) }
+    if is_lost { lost.push(at + 1) }
+  }
+
+  @sheets[number - 1].lost = lost
 }
 
 pub fn Book.numbers_with(self, outcome: Outcome) -> List<Positive> {
@@ -250,6 +291,16 @@ fn follows_rules(study: Study, sheet: Sheet) -> Bool {
   sheet.form < shape.block_size()
     and is_reordering(sheet.trials, shape.trials(sheet.form))
     and keeps_streak(sheet.trials, study.streak)
+}
+
+fn are_marks_sound(sheet: Sheet) -> Bool {
+  claim result == has_sound_marks(sheet)
+
+  for at, number in sheet.lost {
+    if number > sheet.trials.size or (at > 0 and sheet.lost[at - 1] >= number) { return false }
+  }
+
+  sheet.outcome is :done or sheet.lost.is_empty()
 }
 
 fn is_reordering(a: [Trial], b: [Trial]) -> Bool {

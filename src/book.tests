@@ -46,3 +46,11 @@ test "an original may skip forms, if it says how many and that's less than a blo
   expect not restores([Sheet { ..sheet, turns_skipped: each(1, 2, Int.max_value()) }])
   expect not restores([sheet, Sheet { ..sheet, turns_skipped: 1 }, sheet])
 }
+
+test "lost trials are those of a sheet that's done, each once and in order" {
+  sheet = Sheet { ..first_form([0, 1, 2, 3]), outcome: :done, lost: [1, 4] }
+  expect restores([sheet])
+  expect not restores([Sheet { ..sheet, outcome: each(:waiting, :spoiled) }])
+  expect not restores([Sheet { ..sheet, lost: [1, 5] }])
+  expect not restores([Sheet { ..sheet, lost: [2, each(1, 2)] }])
+}

@@ -2,7 +2,7 @@
 import cli
 import io
 import system
-import ./book { Book, Outcome, Sheet }
+import ./book { Book, Outcome, Sheet, TrialMark, with_outcome }
 import ./design
 import ./export
 import ./mix
@@ -30,6 +30,8 @@ type Command =
   | done(book: cli.File, sheets: Words)  // mark sheets as completed, as in: 1-3 5
   | spoiled(book: cli.File, sheets: Words)  // mark sheets whose sessions can't be used
   | unmark(book: cli.File, sheets: Words)  // take back a mark that was made by mistake
+  | lost(book: cli.File, sheet: Text, trials: Words)  // mark a done sheet's trials as unusable
+  | kept(book: cli.File, sheet: Text, trials: Words)  // take back the lost mark of these trials
   | status(book: cli.File)  // say how balanced the study is so far, and what to run next
   | export(book: cli.File)  // print every sheet's trials as CSV
 
@@ -73,7 +75,26 @@ fn sheet_numbers(book: Book, words: [Text]) -> List<Positive> {
     fail Refusal {
       message: match problem {
         :not_a_number(word) => "expected a sheet's number or a range such as 3-6, not \"{word}\""
-        :no_such_sheet(number) => "there's no sheet {number}: the book has {book.sheets.size}"
+        :out_of_range(number) => "there's no sheet {number}: the book has {book.sheets.size}"
+      },
+    }
+  }
+}
+
+fn one_sheet(book: Book, word: Text) -> Positive {
+  if word.to_int() is none {
+    fail Refusal { message: "expected one sheet's number, not \"{word}\"" }
+  }
+
+  sheet_numbers(book, [word])[0]
+}
+
+fn trial_numbers(book: Book, words: [Text]) -> List<Positive> {
+  numbers.parse(words, book.study.length) catch problem {
+    fail Refusal {
+      message: match problem {
+        :not_a_number(word) => "expected a trial's number or a range such as 3-6, not \"{word}\""
+        :out_of_range(number) => "there's no trial {number}: a sheet has {book.study.length}"
       },
     }
   }
@@ -100,7 +121,7 @@ fn mark(edit book: Book, words: [Text], outcome: Outcome) -> Text {
   claim book.study == old book.study and book.sheets.size == (old book.sheets).size
   claim if succeeds {
     sheet_numbers(old book, words) returns named and every at, sheet in old book.sheets {
-      book.sheets[at] == if named.has(at + 1) { Sheet { ..sheet, outcome } } else { sheet }
+      book.sheets[at] == if named.has(at + 1) { with_outcome(sheet, outcome) } else { sheet }
     }
   }
 
@@ -132,6 +153,45 @@ fn mark(edit book: Book, words: [Text], outcome: Outcome) -> Text {
   output + report.what_next(book)
 }
 
+fn mark_trials(edit book: Book, word: Text, words: [Text], trial_mark: TrialMark) -> Text {
+  // The trials that were named get the mark, and nothing else changes.
+  claim book.study == old book.study and book.sheets.size == (old book.sheets).size
+  claim if succeeds {
+    one_sheet(old book, word) returns number
+      and trial_numbers(old book, words) returns named
+      and every at, sheet in old book.sheets {
+        book.sheets[at] == Sheet { ..sheet, lost: book.sheets[at].lost }
+          and every trial in 1..=book.study.length {
+            book.sheets[at].lost.has(trial)
+              == if at + 1 == number and named.has(trial) {
+                trial_mark == :lost
+              } else {
+                sheet.lost.has(trial)
+              }
+          }
+      }
+  }
+
+  // A refusal marks nothing, and just the sheets that are done can be marked.
+  claim if fails { book.sheets == old book.sheets }
+  claim if one_sheet(old book, word) returns number and trial_numbers(old book, words) returns _ {
+    succeeds == (old book).is_marked(number, :done)
+  }
+
+  number = one_sheet(book, word)
+  outcome = book.sheets[number - 1].outcome
+  if outcome is not :done {
+    fail Refusal {
+      message: "sheet {number} is {outcome.name}, and only a done sheet's trials can be marked",
+    }
+  }
+
+  chosen = trial_numbers(book, words)
+  output = report.trial_marking(book, number, chosen, trial_mark)
+  book.mark_trials(number, chosen, trial_mark)
+  output + report.what_next(book)
+}
+
 fn print(book: Book, words: [Text]) -> Text {
   chosen = if words.is_empty() { planner.run_order(book) } else { sheet_numbers(book, words) }
   if chosen.is_empty() {
@@ -151,6 +211,10 @@ fn run(command: Command) -> Text {
     :done(file, words) => change_book(file, (edit book) => mark(edit book, words, :done))
     :spoiled(file, words) => change_book(file, (edit book) => mark(edit book, words, :spoiled))
     :unmark(file, words) => change_book(file, (edit book) => mark(edit book, words, :waiting))
+    :lost(file, sheet, words) =>
+      change_book(file, (edit book) => mark_trials(edit book, sheet, words, :lost))
+    :kept(file, sheet, words) =>
+      change_book(file, (edit book) => mark_trials(edit book, sheet, words, :kept))
     :status(file) => report.status(read_book(file))
     :export(file) => export.trials_as_csv(read_book(file))
   }

@@ -236,6 +236,48 @@ test "a mark is only changed on purpose, and a refused command marks nothing" wi
   })
 }
 
+test "single trials are marked as lost, and kept again" with scenarios {
+  with_book(() => {
+    next = "Run next, in this order: 3-6.\n"
+    _ = output_of("done b 1-2")
+    expect output_of("lost b 2 7-8, 3") == "Now lost on sheet 2: 7-8, 3.\n{next}"
+    expect output_of("lost b 1 12").starts_with("Now lost on sheet 1: 12.\n")
+    expect output_of("status b")
+      .contains("Waiting: 3-6.\nLost on sheet 1: 12.\nLost on sheet 2: 3, 7-8.\n\n")
+    expect output_of("lost b 2 2-3")
+      == "Now lost on sheet 2: 2.\nAlready lost on sheet 2: 3.\n{next}"
+    expect output_of("kept b 2 3-4")
+      == "Now kept on sheet 2: 3.\nAlready kept on sheet 2: 4.\n{next}"
+
+    // Repeating a sheet's mark keeps its lost trials, and taking it back clears them.
+    for command in ["done b 2", "unmark b 1", "done b 1"] { _ = output_of(command) }
+    expect output_of("status b").contains("Waiting: 3-6.\nLost on sheet 2: 2, 7-8.\n\n")
+  })
+}
+
+test "a sheet that isn't done, or a trial that it lacks, is refused" with scenarios {
+  command = each("lost", "kept")
+  with_book(() => {
+    for step in ["done b 1-2", "spoiled b 3", "lost b 1 1"] { _ = output_of(step) }
+    before = read_file("b")
+    for (operands, message) in [
+      ("3 1", "sheet 3 is spoiled, and only a done sheet's trials can be marked"),
+      ("4 1", "sheet 4 is waiting, and only a done sheet's trials can be marked"),
+      ("7 1", "there's no sheet 7: the book has 6"),
+      ("0 1", "there's no sheet 0: the book has 6"),
+      ("1-2 1", "expected one sheet's number, not \"1-2\""),
+      ("1 1-2 13", "there's no trial 13: a sheet has 12"),
+      ("1 0-2", "there's no trial 0: a sheet has 12"),
+      ("1 1-2 x", "expected a trial's number or a range such as 3-6, not \"x\""),
+    ] {
+      expect run_command("{command} b {operands}") == refused(message)
+    }
+
+    expect run_command("{command} b 1").exit_code == 2
+    expect read_file("b") == before
+  })
+}
+
 test "status shows the imbalance, and then its repair" with scenarios {
   with_book(() => {
     expect output_of("status b")

@@ -1,18 +1,18 @@
-// Reads and writes lists of sheet numbers, such as "9, 4-8".
+// Reads and writes lists of sheet or trial numbers, such as "9, 4-8".
 import ./study { Positive }
 
-pub type Problem = not_a_number(Text) | no_such_sheet(Int)
+pub type Problem = not_a_number(Text) | out_of_range(Int)
 
 // Returns the numbers in the order given, each once. Commas between them are optional.
-pub fn parse(words: [Text], sheet_count: Size) -> List<Positive> {
+pub fn parse(words: [Text], highest: Size) -> List<Positive> {
   var numbers = Set<Positive>()
   for word in words {
     if word.trim_chars(",").is_empty() { fail Problem.not_a_number(word) }
     for part in word.split(',') {
       if part.is_empty() { continue }
       (first, last) = parse_range(part.trim()) else fail Problem.not_a_number(part)
-      if first < 1 { fail Problem.no_such_sheet(first) }
-      if last > sheet_count { fail Problem.no_such_sheet(last) }
+      if first < 1 { fail Problem.out_of_range(first) }
+      if last > highest { fail Problem.out_of_range(last) }
       for number in first..=last { numbers.add(number) }
     }
   }

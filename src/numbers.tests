@@ -2,9 +2,9 @@ expect text([9, 4, 5, 6, 2]) == "9, 4-6, 2"
 expect parse(["9,", "4-6,2", "5"], 9) == [9, 4, 5, 6, 2]
 
 test "a number has to name a sheet, however large its range" {
-  expect parse(["0-3"], 9) fails :no_such_sheet(0)
-  expect parse(["10"], 9) fails :no_such_sheet(10)
-  expect parse(["1-999999999999"], 9) fails :no_such_sheet(999_999_999_999)
+  expect parse(["0-3"], 9) fails :out_of_range(0)
+  expect parse(["10"], 9) fails :out_of_range(10)
+  expect parse(["1-999999999999"], 9) fails :out_of_range(999_999_999_999)
 }
 
 test "anything else is refused" {

@@ -150,7 +150,7 @@ pub fn plan(edit book: Book, count: Positive) {
     number = queue.stock[form].pop_front() else panic("it was just stocked")
     sheet = book.sheets[number - 1]
     if sheet.outcome is :spoiled {
-      _ = book.add(Sheet { form, copy_of: number, turns_skipped: none, trials: sheet.trials })
+      _ = book.add(Sheet { ..sheet, copy_of: number, turns_skipped: none, outcome: :waiting })
       proof take_copy(before, book, stock, queue.stock, order, book.sheets.size)
       spec order = order + [book.sheets.size]
     } else {

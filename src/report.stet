@@ -1,7 +1,7 @@
 // Words what the researcher reads in the terminal.
 import unicode
 import ./balance
-import ./book { Book, Outcome }
+import ./book { Book, Outcome, TrialMark }
 import ./forms { Shape }
 import ./numbers
 import ./planner
@@ -49,9 +49,18 @@ pub fn marking(book: Book, chosen: [Positive], outcome: Outcome) -> Text {
   listed("Now {outcome.name}", changed) + listed("Already {outcome.name}", same)
 }
 
-// A line of sheet numbers, or nothing if there are none.
-fn listed(label: Str, sheets: [Positive]) -> Text {
-  if sheets.is_empty() { "" } else { "{label}: {numbers.text(sheets)}.\n" }
+// The same for some trials of one sheet.
+pub fn trial_marking(book: Book, number: Positive, chosen: [Positive], mark: TrialMark) -> Text {
+  lost = book.sheets[number - 1].lost
+  changed = chosen.filter(trial => lost.has(trial) != (mark is :lost))
+  same = chosen.filter(trial => lost.has(trial) == (mark is :lost))
+  listed("Now {mark.name} on sheet {number}", changed)
+    + listed("Already {mark.name} on sheet {number}", same)
+}
+
+// A line of sheet or trial numbers, or nothing if there are none.
+fn listed(label: Str, list: [Positive]) -> Text {
+  if list.is_empty() { "" } else { "{label}: {numbers.text(list)}.\n" }
 }
 
 pub fn what_next(book: Book) -> Text {
@@ -66,6 +75,7 @@ pub fn status(book: Book) -> Text {
   text += listed("Spoiled", book.numbers_with(:spoiled))
   text += listed("Waiting", book.numbers_with(:waiting))
   text += listed("Not yet replaced", planner.unreplaced(book))
+  for at, sheet in book.sheets { text += listed("Lost on sheet {at + 1}", sheet.lost) }
   if book.sheets.any(sheet => sheet.outcome is :done) { text += "\n{balance_so_far(book)}\n" }
   text + what_next(book)
 }

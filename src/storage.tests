@@ -8,6 +8,7 @@ fn small_book() -> Book {
   }
 
   _ = book.add(Sheet { ..book.sheets[0], copy_of: 1 })
+  book.mark_trials(2, [1, 3], :lost)
   book
 }
 

@@ -1,7 +1,7 @@
 // Measures how balanced the completed sessions are.
 part proofs/balance
 
-import ./book { Book, Sheet, has_its_form }
+import ./book { Book, Sheet }
 import ./forms { Shape, forms_in_turn_are_fair, times_by_blocks, walks_join }
 import ./study { Positive, Study, Trial }
 import ./turns { are_in_turn, are_level }
@@ -108,9 +108,13 @@ proof fn times_follow_forms(book: Book, numbers: [Positive], forms: Positive, tr
   }
 }
 
-// How often a trial comes on all of the completed sheets together.
+// How often a trial comes on all of the completed ordinary sheets together, taken whole.
 pub spec fn times_completed(book: Book, trial: Trial) -> Int {
-  book.sheets.sum(sheet => if sheet.outcome == :done { sheet.trials.count_of(trial) } else { 0 })
+  book.sheets.sum(sheet => if sheet.outcome == :done and sheet.form is not none {
+    sheet.trials.count_of(trial)
+  } else {
+    0
+  })
 }
 
 // If the completed sheets took the forms in turn, in whatever order they were run, then no item has
@@ -172,6 +176,7 @@ pub fn counts(book: Book) -> Counts {
   var items = List.filled(shape.items, 0), position_sums = List.filled(shape.items, 0)
   var conditions = List.filled(width, 0), steps = List.filled(width * width, 0)
   for number in book.numbers_with(:done) {
+    if book.sheets[number - 1].is_makeup() { continue }
     trials = book.sheets[number - 1].trials
     for at, trial in trials {
       pairs[trial.item * width + trial.condition] += 1

@@ -6,8 +6,12 @@ import ./study { Positive, Study, Trial, has_distinct_names, key_of }
 pub type Outcome = waiting | done | spoiled
 pub type TrialMark = kept | lost
 
+// Where a trial is, by the numbers that are printed.
+pub data Spot { sheet: Positive, trial: Positive }
+
+// An ordinary sheet has the trials of a form. A make-up sheet has stand-ins and fillers instead.
 pub data Sheet {
-  form: Size,
+  form: Size?,
   // the first sheet with these trials, if this one replaces a spoiled one
   copy_of: Positive? = none,
   // how many forms missed their turn just before this original, since they had enough sheets
@@ -15,18 +19,22 @@ pub data Sheet {
   outcome: Outcome = :waiting,
   trials: List<Trial>,
   lost: List<Positive> = [],  // the trials that can't be used, by their printed numbers
+  // for each trial of a make-up sheet, the one that it stands in for, or none if it's a filler
+  stands_for: List<Spot?> = [],
 }
 
+pub fn Sheet.is_makeup(self) -> Bool { @form is none }
+
 pub type Book { pub readonly study: Study, pub readonly sheets: List<Sheet> }
-  // Each sheet has just the trials of its form.
-  claim every sheet in @sheets { has_its_form(@study, sheet) }
+  // An ordinary sheet has just the trials of its form, and a make-up sheet is as long.
+  claim every sheet in @sheets { has_its_trials(@study, sheet) }
   // No volunteer meets the same item twice, by its place in the list or by its name.
   claim every sheet in @sheets { sheet.trials.all_distinct(trial => trial.item) }
   claim has_distinct_names(@study)
   // No condition runs longer than the streak.
   claim every sheet in @sheets { has_no_long_run(sheet.trials, @study.streak) }
   // The originals take the forms in turn, or say how many they skip. A copy has the very trials of
-  // an earlier original.
+  // an earlier original, and a stand-in the item and condition of an earlier ordinary trial.
   claim every at, sheet in @sheets { can_follow(@study, @sheets[..at], sheet) }
   claim every sheet in @sheets { has_sound_marks(sheet) }
   // Nothing changes the study or a sheet's trials, or takes a sheet away.
@@ -53,20 +61,43 @@ pub spec fn with_outcome(sheet: Sheet, outcome: Outcome) -> Sheet {
   if outcome == :done { Sheet { ..sheet, outcome } } else { Sheet { ..sheet, outcome, lost: [] } }
 }
 
-pub spec fn has_its_form(study: Study, sheet: Sheet) -> Bool {
-  first = sheet.form * study.length
-  sheet.form < Shape.of(study).form_count()
+pub spec fn has_its_trials(study: Study, sheet: Sheet) -> Bool {
+  form = sheet.form
+    else return is_full_session(study, sheet.trials) and sheet.stands_for.size == study.length
+  first = form * study.length
+  form < Shape.of(study).form_count()
     and is_permutation(sheet.trials, Shape.of(study).walk(first, first + study.length))
+    and sheet.stands_for.is_empty()
+}
+
+pub spec fn is_full_session(study: Study, trials: [Trial]) -> Bool {
+  trials.size == study.length
+    and trials.all_distinct(trial => trial.item)
+    and every trial in trials {
+      trial.item < study.items.size and trial.condition < study.conditions.size
+    }
 }
 
 // How many turns the forms have had, counting those that were skipped.
 pub spec fn turns_in(sheets: [Sheet]) -> Int {
-  sheets.sum(sheet => if sheet.copy_of is none { 1 + (sheet.turns_skipped else 0) } else { 0 })
+  sheets.sum(sheet => if sheet.form is not none and sheet.copy_of is none {
+    1 + (sheet.turns_skipped else 0)
+  } else {
+    0
+  })
 }
 
 // Whether a sheet could be the next to be added after these.
 pub spec fn can_follow(study: Study, earlier: [Sheet], sheet: Sheet) -> Bool {
-  if sheet.copy_of is some(number) {
+  if sheet.form is none {
+    sheet.copy_of is none
+      and sheet.turns_skipped is none
+      and every at, stood_for in sheet.stands_for {
+        if stood_for is some(spot) {
+          at < sheet.trials.size and has_ordinary_trial(earlier, spot, sheet.trials[at])
+        }
+      }
+  } else if sheet.copy_of is some(number) {
     earlier.get(number - 1) is some(original)
       and original.copy_of is none
       and original.form == sheet.form
@@ -76,6 +107,12 @@ pub spec fn can_follow(study: Study, earlier: [Sheet], sheet: Sheet) -> Bool {
     skipped < Shape.of(study).form_count()
       and sheet.form == (turns_in(earlier) + skipped) % Shape.of(study).form_count()
   }
+}
+
+pub spec fn has_ordinary_trial(sheets: [Sheet], spot: Spot, trial: Trial) -> Bool {
+  sheets.get(spot.sheet - 1) is some(sheet)
+    and sheet.form is not none
+    and sheet.trials.get(spot.trial - 1) == trial
 }
 
 // Any stretch of trials that's longer than the streak has two different conditions in it.
@@ -148,7 +185,7 @@ pub fn Book.new(take study: Study) -> Book {
 // Whether a study and its sheets keep every rule of a book.
 pub spec fn could_be_dealt(study: Study, sheets: [Sheet]) -> Bool {
   has_distinct_names(study) and every at, sheet in sheets {
-    has_its_form(study, sheet)
+    has_its_trials(study, sheet)
       and has_no_long_run(sheet.trials, study.streak)
       and has_sound_marks(sheet)
       and can_follow(study, sheets[..at], sheet)
@@ -168,7 +205,9 @@ pub fn Book.restore(take study: Study, take sheets: List<Sheet>) -> Book {
     invariant book.study == old study and book.sheets == (old sheets)[..at]
     invariant turns == turns_in(book.sheets)
 
-    is_in_sequence = if sheet.copy_of is some(number) {
+    is_in_sequence = if sheet.is_makeup() {
+      book.has_originals_of(sheet)
+    } else if sheet.copy_of is some(number) {
       book.is_copy(sheet, number)
     } else {
       skipped = sheet.turns_skipped else 0
@@ -192,6 +231,19 @@ fn Book.is_copy(self, sheet: Sheet, number: Positive) -> Bool {
   original.copy_of is none and original.form == sheet.form and original.trials == sheet.trials
 }
 
+fn Book.has_originals_of(self, makeup: Sheet) -> Bool {
+  claim if makeup.form is none { result == can_follow(@study, @sheets, makeup) }
+
+  for at, stood_for in makeup.stands_for {
+    spot = stood_for else continue
+    trial = makeup.trials.get(at) else return false
+    original = @sheets.get(spot.sheet - 1) else return false
+    if original.is_makeup() or original.trials.get(spot.trial - 1) != trial { return false }
+  }
+
+  makeup.copy_of is none and makeup.turns_skipped is none
+}
+
 // Returns the new sheet's number.
 pub fn Book.add(edit self, take sheet: Sheet) -> Positive {
   proved require can_follow(@study, @sheets, sheet) and has_sound_marks(sheet)
@@ -200,6 +252,15 @@ pub fn Book.add(edit self, take sheet: Sheet) -> Positive {
   if not follows_rules(@study, sheet) { panic("a sheet was dealt that breaks the study's rules") }
   @sheets.push(sheet)
   @sheets.size
+}
+
+pub fn Book.add_makeup(edit self, take trials: List<Trial>, take stands_for: List<Spot?>) {
+  claim @sheets
+    == old @sheets + [Sheet { form: none, trials: old trials, stands_for: old stands_for }]
+
+  sheet = Sheet { form: none, trials, stands_for }
+  if not @has_originals_of(sheet) { panic("a stand-in was dealt that isn't like its original") }
+  _ = @add(sheet)
 }
 
 pub fn Book.mark(edit self, number: Positive, outcome: Outcome) {
@@ -258,7 +319,7 @@ pub fn Book.numbers_with(self, outcome: Outcome) -> List<Positive> {
   numbers
 }
 
-// Sorts sheets by their forms, and each form's by when they were first dealt.
+// Sorts ordinary sheets by their forms, and each form's by when they were first dealt.
 pub fn Book.by_form(self, numbers: [Positive]) -> List<List<Positive>> {
   proved require numbers.all_distinct(number => number)
   claim result.size == @form_count()
@@ -276,21 +337,39 @@ pub fn Book.by_form(self, numbers: [Positive]) -> List<List<Positive>> {
       group == in_order[..at].filter(each => @has_form(each, form))
     }
 
-    groups[@sheets[number - 1].form].push(number)
+    if @sheets[number - 1].form is some(form) { groups[form].push(number) }
   }
 
   groups
 }
 
-// Whether a sheet has just the trials of its form, in an order that keeps the streak.
+// Whether a sheet has the trials that its kind should, in an order that keeps the streak.
 fn follows_rules(study: Study, sheet: Sheet) -> Bool {
-  claim result == (has_its_form(study, sheet) and has_no_long_run(sheet.trials, study.streak))
+  claim result == (has_its_trials(study, sheet) and has_no_long_run(sheet.trials, study.streak))
   claim if result { sheet.trials.all_distinct(trial => trial.item) }
 
   shape = Shape.of(study)
-  sheet.form < shape.block_size()
-    and is_reordering(sheet.trials, shape.trials(sheet.form))
-    and keeps_streak(sheet.trials, study.streak)
+  has_right_trials = if sheet.form is some(form) {
+    form < shape.block_size()
+      and is_reordering(sheet.trials, shape.trials(form))
+      and sheet.stands_for.is_empty()
+  } else {
+    fills_a_session(study, sheet.trials) and sheet.stands_for.size == study.length
+  }
+
+  has_right_trials and keeps_streak(sheet.trials, study.streak)
+}
+
+fn fills_a_session(study: Study, trials: [Trial]) -> Bool {
+  claim result == is_full_session(study, trials)
+
+  var items = Set<Size>()
+  for trial in trials {
+    if trial.item >= study.items.size or trial.condition >= study.conditions.size { return false }
+    if not items.add(trial.item) { return false }
+  }
+
+  trials.size == study.length
 }
 
 fn are_marks_sound(sheet: Sheet) -> Bool {

@@ -54,3 +54,40 @@ test "lost trials are those of a sheet that's done, each once and in order" {
   expect not restores([Sheet { ..sheet, lost: [1, 5] }])
   expect not restores([Sheet { ..sheet, lost: [2, each(1, 2)] }])
 }
+
+// Its second trial stands in for the last of `first_form([0, 1, 2, 3])`.
+fn makeup() -> Sheet {
+  Sheet {
+    ..first_form([2, 3, 0, 1]),
+    form: none,
+    stands_for: [none, Spot { sheet: 1, trial: 4 }, none, none],
+  }
+}
+
+test "a make-up sheet takes no form's turn, and is never a copy or copied" {
+  sheet = first_form([0, 1, 2, 3])
+  expect restores([sheet, makeup(), Sheet { ..sheet, turns_skipped: 1 }])
+  expect not restores([sheet, makeup(), Sheet { ..makeup(), copy_of: 2 }])
+  expect not restores([sheet, makeup(), Sheet { ..first_form([2, 3, 0, 1]), copy_of: 2 }])
+  expect not restores([sheet, Sheet { ..makeup(), turns_skipped: 1 }])
+}
+
+test "a stand-in has the item and condition of a trial on an earlier ordinary sheet" {
+  sheet = first_form([0, 1, 2, 3])
+  var altered = makeup()
+  (number, trial) = each((1, 2), (1, 5), (2, 2), (3, 2), (4, 4))
+  altered.stands_for[1] = Spot { sheet: number, trial }
+  expect not restores([sheet, makeup(), altered, Sheet { ..sheet, copy_of: 1 }])
+  expect not restores([sheet, Sheet { ..makeup(), stands_for: [] }])
+  expect not restores([sheet, Sheet { ..makeup(), form: 0, copy_of: none, turns_skipped: 1 }])
+}
+
+test "a make-up sheet is refused if it's short, or a filler is repeated, unknown or in a long run" {
+  sheet = first_form([0, 1, 2, 3])
+  var altered = makeup()
+  altered.trials.truncate(3)
+  expect not restores([sheet, altered])
+  (item, condition) = each((2, 1), (4, 1), (1, 2), (1, 0))
+  altered.trials.push(Trial { item, condition })
+  expect not restores([sheet, altered])
+}

@@ -16,13 +16,14 @@ pub fn trials_as_csv(book: Book) -> Text {
   ])
   for index, sheet in book.sheets {
     copy_of = if sheet.copy_of is some(original) { "{original}" } else { "" }
+    form = if sheet.form is some(form) { "{form + 1}" } else { "" }
     for at, trial in sheet.trials {
       item = book.study.items[trial.item]
       writer.write_row([
         "{index + 1}",
         sheet.outcome.name,
         blocks[index],
-        "{sheet.form + 1}",
+        form,
         copy_of,
         "{at + 1}",
         item.kind.name,

@@ -10,7 +10,14 @@ pub fn sheets(book: Book, numbers: [Positive]) -> Text {
 
 fn page(book: Book, number: Positive) -> Text {
   sheet = book.sheets[number - 1]
-  replaces = if sheet.copy_of is some(original) { ", in place of sheet {original}" } else { "" }
+  purpose = if sheet.is_makeup() {
+    ", make-up"
+  } else if sheet.copy_of is some(original) {
+    ", in place of sheet {original}"
+  } else {
+    ""
+  }
+
   advice = match sheet.outcome {
     :waiting => "For one volunteer who hasn't taken part before. Go from top to bottom."
     :done | :spoiled => "This sheet is already {sheet.outcome.name}. Don't run it again."
@@ -25,7 +32,7 @@ fn page(book: Book, number: Positive) -> Text {
 
   """
     {book.study.title}
-    Sheet {number}{replaces}
+    Sheet {number}{purpose}
     {advice}
 
     Volunteer: ______________  Date: ____________  [ ] done  [ ] spoiled

@@ -11,9 +11,10 @@ import ./forms { Shape }
 import ./study { Positive }
 import ./turns { after_turns, are_level, least_used, take_turn, turns_end_level }
 
-// An original that's spoiled, as is every copy that was made of it.
+// An ordinary original that's spoiled, as is every copy that was made of it.
 pub spec fn is_unreplaced(book: Book, number: Int) -> Bool {
   book.is_marked(number, :spoiled)
+    and book.sheets[number - 1].form is not none
     and book.sheets[number - 1].copy_of is none
     and every sheet in book.sheets { sheet.copy_of != number or sheet.outcome == :spoiled }
 }
@@ -62,7 +63,7 @@ fn Queue.new(book: Book) -> Queue {
       used == done[..at].count(each => book.has_form(each, form))
     }
 
-    uses[book.sheets[number - 1].form] += 1
+    if book.sheets[number - 1].form is some(form) { uses[form] += 1 }
   }
 
   unrun = book.numbers_with(:waiting) + unreplaced(book)
@@ -81,8 +82,10 @@ pub fn unreplaced(book: Book) -> List<Positive> {
     sheet.copy_of
   }))
 
-  book.numbers_with(:spoiled)
-    .filter(number => book.sheets[number - 1].copy_of is none and not covered.has(number))
+  book.numbers_with(:spoiled).filter(number => {
+    sheet = book.sheets[number - 1]
+    not sheet.is_makeup() and sheet.copy_of is none and not covered.has(number)
+  })
 }
 
 // Adds whichever sheets the next `count` sessions need and the book doesn't have yet.
@@ -109,7 +112,7 @@ pub fn plan(edit book: Book, count: Positive) {
   for at, sheet in book.sheets {
     invariant dealer.is_at(book.study, turns_in(book.sheets[..at]))
 
-    if sheet.copy_of is none {
+    if not sheet.is_makeup() and sheet.copy_of is none {
       dealer.skip(sheet.turns_skipped else 0)
       dealer.record(sheet.trials)
     }

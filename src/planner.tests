@@ -1,5 +1,5 @@
 import random
-import ./book { Outcome }
+import ./book { Outcome, Spot }
 import ./orders { expect_even_places, follows_on, is_about_equal }
 import ./samples { sample, spread }
 import ./study { Study, Trial }
@@ -68,6 +68,15 @@ test "after a form has missed a turn, it makes no difference how many are planne
   for count in 1..=16 { plan(edit stepwise, count) }
   plan(edit book, 16)
   expect stepwise.sheets == book.sheets and book.sheets.size == 16
+}
+
+test "a make-up sheet isn't copied, and leaves the ordinary sheets' trials and turns alone" {
+  var book = planned(3)
+  book.add_makeup(book.sheets[0].trials, List.filled_by(8, at => Spot { sheet: 1, trial: at + 1 }))
+  book.mark(4, each(Outcome.all))
+  expect unreplaced(book).is_empty()
+  plan(edit book, 12)
+  expect book.sheets.filter(sheet => not sheet.is_makeup()) == planned(12).sheets
 }
 
 // The rest check the rules in NOTES.md on whole studies, from the trials alone.

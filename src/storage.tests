@@ -1,3 +1,4 @@
+import ./book { Spot }
 import ./dealer { Dealer }
 import ./samples { sample }
 
@@ -9,6 +10,7 @@ fn small_book() -> Book {
 
   _ = book.add(Sheet { ..book.sheets[0], copy_of: 1 })
   book.mark_trials(2, [1, 3], :lost)
+  book.add_makeup(book.sheets[1].trials, [Spot { sheet: 2, trial: 1 }, none, none])
   book
 }
 

@@ -17,7 +17,7 @@ spec fn forms_ahead(book: Book, end: Int) -> Int {
 
 // How often a trial comes on the completed sheets of the forms before `end`.
 spec fn times_below(sheets: [Sheet], end: Int, trial: Trial) -> Int {
-  sheets.sum(sheet => if sheet.outcome == :done and sheet.form < end {
+  sheets.sum(sheet => if sheet.outcome == :done and sheet.form is some(form) and form < end {
     sheet.trials.count_of(trial)
   } else {
     0

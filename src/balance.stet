@@ -3,6 +3,8 @@ part proofs/balance
 
 import ./book { Book, Sheet }
 import ./forms { Shape, forms_in_turn_are_fair, times_by_blocks, walks_join }
+import ./ledger { Counted }
+import ./makeup
 import ./study { Positive, Study, Trial }
 import ./turns { are_in_turn, are_level }
 
@@ -27,7 +29,7 @@ fn done_by_form(book: Book) -> List<List<Positive>> {
 }
 
 // The first block is the first completed sheet of every form, and so on while no form runs out.
-pub fn complete_blocks(book: Book) -> List<List<Positive>> {
+pub fn numbered_blocks(book: Book) -> List<List<Positive>> {
   claim every block in result {
     block.size == book.form_count()
       and every form, number in block { is_done_with(book, number, form) }
@@ -52,6 +54,11 @@ pub fn complete_blocks(book: Book) -> List<List<Positive>> {
   List.filled_by(count, block => by_form.map(sheets => sheets[block]))
 }
 
+// A block with an owed trial keeps its number, but isn't complete.
+pub fn is_complete(block: [Positive], counted: Counted) -> Bool {
+  block.all(number => counted[number - 1].all(spot => spot is not none))
+}
+
 // How often a trial comes on the sheets with these numbers.
 pub spec fn times_on(book: Book, numbers: [Positive], trial: Trial) -> Int {
   numbers.sum(number => if book.sheets.get(number - 1) is some(sheet) {
@@ -65,9 +72,9 @@ pub spec fn is_in_study(book: Book, trial: Trial) -> Bool {
   trial.item < book.study.items.size and trial.condition < book.study.conditions.size
 }
 
-// Within each complete block, every item appears in every condition exactly equally often.
+// On a block's sheets, taken whole, every item appears in every condition exactly equally often.
 pub proof fn blocks_are_exact(book: Book, block: [Positive], a: Trial, b: Trial) {
-  require complete_blocks(book).has(block), is_in_study(book, a), is_in_study(book, b)
+  require numbered_blocks(book).has(block), is_in_study(book, a), is_in_study(book, b)
   claim times_on(book, block, a) == times_on(book, block, b) >= 1
 
   shape = Shape.of(book.study)
@@ -150,16 +157,18 @@ pub proof fn level_is_exact(book: Book, a: Trial, b: Trial) {
   prove blocks * forms * shape.length == average * pairs
 }
 
-// How many more sessions would put every completed sheet in a complete block.
+// How many more sessions would put every completed ordinary sheet in a complete block.
 pub fn sessions_to_balance(book: Book) -> Int {
-  claim result >= 0 and (result == 0) == are_level(book.done_counts())
+  claim result >= 0
+  claim (result == 0) == (are_level(book.done_counts()) and ledger.owed(book).is_empty())
 
   sizes = done_by_form(book).map(sheets => sheets.size)
   most = sizes.max() else panic("a block has at least one form")
-  sizes.sum(size => most - size)
+  sizes.sum(size => most - size) + makeup.sessions_needed(book)
 }
 
-// These are counted from the trials themselves, so they don't take the forms' balance on trust.
+// These are counted from the trials themselves, so they don't take the forms' balance on trust. The
+// first three are of the trials that count, and the others of the done ordinary sheets, whole.
 pub data Counts {
   pairs: List<Int>,  // of each item in each condition
   items: List<Int>,
@@ -175,13 +184,21 @@ pub fn counts(book: Book) -> Counts {
   var pairs = List.filled(shape.items * width, 0), positions = List.filled(shape.length * width, 0)
   var items = List.filled(shape.items, 0), position_sums = List.filled(shape.items, 0)
   var conditions = List.filled(width, 0), steps = List.filled(width * width, 0)
+  for row in ledger.counted(book) {
+    for spot in row {
+      trial = book.trial_at(spot else continue)
+      pairs[trial.item * width + trial.condition] += 1
+      items[trial.item] += 1
+      conditions[trial.condition] += 1
+    }
+  }
+
+  var appearances = List.filled(shape.items, 0)
   for number in book.numbers_with(:done) {
     if book.sheets[number - 1].is_makeup() { continue }
     trials = book.sheets[number - 1].trials
     for at, trial in trials {
-      pairs[trial.item * width + trial.condition] += 1
-      items[trial.item] += 1
-      conditions[trial.condition] += 1
+      appearances[trial.item] += 1
       positions[at * width + trial.condition] += 1
       position_sums[trial.item] += at + 1
       if at > 0 {
@@ -195,7 +212,7 @@ pub fn counts(book: Book) -> Counts {
     if at / width != at % width { changes.push(count) }
   }
 
-  for item, count in items {
+  for item, count in appearances {
     if count > 0 { mean_positions.push(F64(position_sums[item]) / F64(count)) }
   }
 

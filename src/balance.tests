@@ -9,10 +9,10 @@ test "a block is one completed sheet of each form, with a copy in its original's
   book.mark(2, :spoiled)
   planner.plan(edit book, 9)
   for number in [1, 3, 4, 5, 7] { book.mark(Positive(number), :done) }
-  expect complete_blocks(book) == [[1, 5, 3]]
+  expect numbered_blocks(book) == [[1, 5, 3]]
   expect sessions_to_balance(book) == 4
   for number in [10, 6] { book.mark(Positive(number), :done) }
-  expect complete_blocks(book) == [[1, 10, 3], [4, 5, 6]]
+  expect numbered_blocks(book) == [[1, 10, 3], [4, 5, 6]]
   expect sessions_to_balance(book) == 2
 }
 

@@ -299,6 +299,8 @@ pub fn Book.mark_trials(edit self, number: Positive, trials: [Positive], mark: T
   @sheets[number - 1].lost = lost
 }
 
+pub fn Book.trial_at(self, spot: Spot) -> Trial { @sheets[spot.sheet - 1].trials[spot.trial - 1] }
+
 pub fn Book.numbers_with(self, outcome: Outcome) -> List<Positive> {
   claim every number in result {
     number <= @sheets.size and @sheets[number - 1].outcome == outcome

@@ -15,8 +15,8 @@ pub data Page {
 pub fn pages_in(csv: Str) -> List<Page> {
   var pages = List<Page>()
   for row in csv.lines()[1..] {
-    [sheet, outcome, block, form, copy_of, trial, kind, item, condition] =
-      row.split(',').list() else panic("a row has nine fields")
+    [sheet, outcome, block, form, copy_of, trial, kind, item, condition, _, _, _] =
+      row.split(',').list() else panic("a row has twelve fields")
     if trial == "1" {
       pages.push(Page {
         number: pages.size + 1,

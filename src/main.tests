@@ -7,6 +7,7 @@ import ./samples { spread }
 
 const forest: [u8] = embed "../examples/forest.txt"
 const four_sheets: [u8] = embed "golden/four-sheets.json"  // saved by the first version
+const river: [u8] = embed "golden/river.json"              // saved before trials could be lost
 
 fn with_tool(scene: fn()) {
   scenarios.run(main, autostart: false, files: [("forest.txt", forest.utf8_lossy())], scene)
@@ -318,12 +319,74 @@ test "export gives each trial with its sheet's outcome and block" with scenarios
     }
 
     expect output_of("export b").lines() == [
-      "sheet,outcome,block,form,copy_of,trial,kind,item,condition",
-      `1,spoiled,,1,,1,sound,"a, b",+6 dB`,
-      `2,done,1,2,,1,sound,"a, b",soft`,
-      `3,done,,1,,1,sound,"a, b",+6 dB`,
-      `4,done,1,1,1,1,sound,"a, b",+6 dB`,
+      "sheet,outcome,block,form,copy_of,trial,kind,item,condition,use,for_sheet,for_trial",
+      `1,spoiled,,1,,1,sound,"a, b",+6 dB,,,`,
+      `2,done,1,2,,1,sound,"a, b",soft,counts,,`,
+      `3,done,,1,,1,sound,"a, b",+6 dB,counts,,`,
+      `4,done,1,1,1,1,sound,"a, b",+6 dB,counts,,`,
     ]
+  })
+}
+
+// Sheets 1-4 of the book b are done and 5-6 are waiting. Four trials of the first block are lost.
+fn with_losses(scene: fn()) {
+  with_tool(() => {
+    write_file("b", river)
+    expect output_of("lost b 1 1-3") == "Now lost on sheet 1: 1-3.\nRun next, in this order: 5-6.\n"
+    expect output_of("lost b 2 2") == "Now lost on sheet 2: 2.\nRun next, in this order: 5-6.\n"
+    scene()
+  })
+}
+
+test "lost trials don't count, and leave their block incomplete" with scenarios {
+  with_losses(() => {
+    expect output_of("status b") == """
+      River animals
+      Done: 1-4.
+      Waiting: 5-6.
+      Lost on sheet 1: 1-3.
+      Lost on sheet 2: 2.
+
+      1 complete block of 2 sheets. Exact balance needs 2 more sessions.
+      In the sessions that are done        least  most
+        an item in a condition                 1     2
+        an item                                3     3
+        a condition                            5     7
+        a condition in a position              2     2
+        a condition after a different one      6     6
+        an item's mean position              2.5   2.5
+
+      Run next, in this order: 5-6.
+
+      """
+    expect output_of("export b") == """
+      sheet,outcome,block,form,copy_of,trial,kind,item,condition,use,for_sheet,for_trial
+      1,done,,1,,1,picture,otter.jpg,quiet,lost,,
+      1,done,,1,,2,sound,heron.wav,rain,lost,,
+      1,done,,1,,3,sound,frog.wav,quiet,lost,,
+      1,done,,1,,4,picture,caiman.jpg,rain,counts,,
+      2,done,,2,,1,sound,frog.wav,rain,counts,,
+      2,done,,2,,2,picture,caiman.jpg,quiet,lost,,
+      2,done,,2,,3,picture,otter.jpg,rain,counts,,
+      2,done,,2,,4,sound,heron.wav,quiet,counts,,
+      3,done,2,1,,1,picture,caiman.jpg,rain,counts,,
+      3,done,2,1,,2,sound,frog.wav,quiet,counts,,
+      3,done,2,1,,3,sound,heron.wav,rain,counts,,
+      3,done,2,1,,4,picture,otter.jpg,quiet,counts,,
+      4,done,2,2,,1,sound,heron.wav,quiet,counts,,
+      4,done,2,2,,2,picture,otter.jpg,rain,counts,,
+      4,done,2,2,,3,picture,caiman.jpg,quiet,counts,,
+      4,done,2,2,,4,sound,frog.wav,rain,counts,,
+      5,waiting,,1,,1,sound,heron.wav,rain,,,
+      5,waiting,,1,,2,picture,otter.jpg,quiet,,,
+      5,waiting,,1,,3,picture,caiman.jpg,rain,,,
+      5,waiting,,1,,4,sound,frog.wav,quiet,,,
+      6,waiting,,2,,1,picture,caiman.jpg,quiet,,,
+      6,waiting,,2,,2,sound,frog.wav,rain,,,
+      6,waiting,,2,,3,sound,heron.wav,quiet,,,
+      6,waiting,,2,,4,picture,otter.jpg,rain,,,
+
+      """
   })
 }
 

@@ -3,6 +3,7 @@ import unicode
 import ./balance
 import ./book { Book, Outcome, TrialMark }
 import ./forms { Shape }
+import ./ledger
 import ./numbers
 import ./planner
 import ./study { Positive, Study }
@@ -81,7 +82,9 @@ pub fn status(book: Book) -> Text {
 }
 
 fn balance_so_far(book: Book) -> Text {
-  blocks = counted(balance.complete_blocks(book).size, "complete block")
+  trials = ledger.counted(book)
+  complete = balance.numbered_blocks(book).count(block => balance.is_complete(block, trials))
+  blocks = counted(complete, "complete block")
   size = counted(Shape.of(book.study).block_size(), "sheet")
   missing = balance.sessions_to_balance(book)
   verdict = if missing == 0 {

@@ -5,6 +5,7 @@ import system
 import ./book { Book, Outcome, Sheet, TrialMark, with_outcome }
 import ./design
 import ./export
+import ./makeup
 import ./mix
 import ./numbers
 import ./paper
@@ -32,6 +33,7 @@ type Command =
   | unmark(book: cli.File, sheets: Words)  // take back a mark that was made by mistake
   | lost(book: cli.File, sheet: Text, trials: Words)  // mark a done sheet's trials as unusable
   | kept(book: cli.File, sheet: Text, trials: Words)  // take back the lost mark of these trials
+  | makeup(book: cli.File)  // gather lost trials onto the fewest extra sheets
   | status(book: cli.File)  // say how balanced the study is so far, and what to run next
   | export(book: cli.File)  // print every sheet's trials as CSV
 
@@ -112,6 +114,12 @@ fn start(file: cli.File, design_file: cli.File) -> Text {
 fn plan(edit book: Book, count: Positive?) -> Text {
   had = book.sheets.size
   planner.plan(edit book, count else planner.sessions_to_finish(book))
+  report.added(book, had)
+}
+
+fn make_up(edit book: Book) -> Text {
+  had = book.sheets.size
+  makeup.deal(edit book)
   report.added(book, had)
 }
 
@@ -215,6 +223,7 @@ fn run(command: Command) -> Text {
       change_book(file, (edit book) => mark_trials(edit book, sheet, words, :lost))
     :kept(file, sheet, words) =>
       change_book(file, (edit book) => mark_trials(edit book, sheet, words, :kept))
+    :makeup(file) => change_book(file, (edit book) => make_up(edit book))
     :status(file) => report.status(read_book(file))
     :export(file) => export.trials_as_csv(read_book(file))
   }

@@ -356,6 +356,7 @@ test "lost trials don't count, and leave their block incomplete" with scenarios 
         a condition after a different one      6     6
         an item's mean position              2.5   2.5
 
+      Lost trials that still need `sessions makeup`: 4.
       Run next, in this order: 5-6.
 
       """
@@ -390,9 +391,85 @@ test "lost trials don't count, and leave their block incomplete" with scenarios 
   })
 }
 
+test "lost trials are made up on the fewest sheets, which restores the balance" with scenarios {
+  with_losses(() => {
+    expect output_of("makeup b") == "New: 7-8.\nRun next, in this order: 7-8, 5-6.\n"
+    expect output_of("makeup b")
+      == "No new sheets are needed.\nRun next, in this order: 7-8, 5-6.\n"
+    expect output_of("status b").contains("Exact balance needs 2 more sessions.")
+    expect headings(output_of("print b"))
+      == ["Sheet 7, make-up", "Sheet 8, make-up", "Sheet 5", "Sheet 6"]
+    expect output_of("done b 7-8") == "Now done: 7-8.\nRun next, in this order: 5-6.\n"
+    expect output_of("status b") == """
+      River animals
+      Done: 1-4, 7-8.
+      Waiting: 5-6.
+      Lost on sheet 1: 1-3.
+      Lost on sheet 2: 2.
+
+      2 complete blocks of 2 sheets. Items and conditions are in exact balance.
+      In the sessions that are done        least  most
+        an item in a condition                 2     2
+        an item                                4     4
+        a condition                            8     8
+        a condition in a position              2     2
+        a condition after a different one      6     6
+        an item's mean position              2.5   2.5
+
+      Run next, in this order: 5-6.
+
+      """
+    expect output_of("kept b 1 3-4")
+      == "Now kept on sheet 1: 3.\nAlready kept on sheet 1: 4.\nRun next, in this order: 5-6.\n"
+  })
+}
+
+test "plan counts the make-up sheets that are due, and says when more are needed" with scenarios {
+  with_losses(() => {
+    none_new = "No new sheets are needed.\n"
+    expect output_of("plan b")
+      == "{none_new}Lost trials that still need `sessions makeup`: 4.\nRun next, in this order: 5-6.\n"
+    _ = output_of("makeup b")
+    expect output_of("plan b {each(1, 4)}") == "{none_new}Run next, in this order: 7-8, 5-6.\n"
+    _ = output_of("done b 5-6")
+    expect output_of("plan b") == "{none_new}Run next, in this order: 7-8.\n"
+    expect output_of("plan b 3") == "New: 9.\nRun next, in this order: 7-9.\n"
+  })
+}
+
+test "a spoiled make-up sheet is dealt afresh, and one that isn't needed is left out"
+    with scenarios {
+  with_tool(() => {
+    write_file("b", river)
+    for command in ["done b 5-6", "lost b 3 2", "makeup b", "spoiled b 7"] {
+      _ = output_of(command)
+    }
+
+    status = output_of("status b")
+    expect status.contains("Done: 1-6.\nSpoiled: 7.\nLost on sheet 3: 2.\n\n2 complete blocks")
+    expect status.ends_with("`sessions makeup`: 1.\nRun `sessions plan` before the next session.\n")
+    expect output_of("makeup b") == "New: 8.\nRun next, in this order: 8.\n"
+    expect output_of("unmark b 7") == "Now waiting: 7.\nRun next, in this order: 7-8.\n"
+    expect output_of("kept b 3 2").ends_with("Run `sessions plan` before the next session.\n")
+    expect output_of("status b")
+      .contains("Waiting: 7-8.\n\n3 complete blocks of 2 sheets. Items and")
+    expect output_of("plan b") == "New: 9-10.\nRun next, in this order: 9-10.\n"
+  })
+}
+
 test "a change is saved whole or not at all, whatever fails" with scenarios {
   command = each("plan b 7", "done b 1-2")
   with_book(() => check_all_or_nothing(command, reads: ["print b"]))
+}
+
+test "so are lost marks and make-up sheets" with scenarios {
+  command = each("lost b 3 1-2", "makeup b")
+  with_losses(() => check_all_or_nothing(command, reads: ["export b"]))
+}
+
+test "a makeup and another command at once neither miss a trial nor deal it twice" with scenarios {
+  other = each("makeup b", "lost b 3 1", "kept b 1 1", "unmark b 1", "plan b 4")
+  with_losses(() => check_concurrent("makeup b", other))
 }
 
 test "two commands at once act as if one ran after the other" with scenarios {

@@ -1,4 +1,5 @@
 // Gathers the lost trials that have no stand-in waiting onto make-up sheets.
+import random
 import ./book { Book }
 import ./ledger
 import ./packing { Slot }
@@ -10,4 +11,16 @@ fn stand_ins_needed(book: Book) -> List<Slot> {
 // How many make-up sessions it takes for nothing to be owed, counting those that aren't dealt yet.
 pub fn sessions_needed(book: Book) -> Int {
   ledger.makeups_due(book).size + packing.fewest_sheets(book.study, stand_ins_needed(book))
+}
+
+pub fn deal(edit book: Book) {
+  var rng = random.stream(book.study.seed, book.sheets.size)
+  for stand_ins in packing.share_out(book.study, stand_ins_needed(book)) {
+    slots = packing.lay_out(book.study, stand_ins, edit rng)
+    book.add_makeup(slots.map(slot => slot.trial), slots.map(slot => slot.stands_for))
+  }
+
+  if not ledger.needing_makeup(book).is_empty() {
+    panic("a lost trial was left without a stand-in")
+  }
 }

@@ -1,13 +1,14 @@
 // Decides which sheets to run next, given those that are done or spoiled.
 //
-// The next sheet is always of the form that has been done least. Of that form's sheets, the one
-// that was dealt first goes first, and a spoiled one is copied. Filling each gap with the very
-// order that was lost repairs the order effects too.
+// Make-up sheets lead. After them, the next sheet is always of the form that has been done least.
+// Of that form's sheets, the one that was dealt first goes first, and a spoiled one is copied.
+// Filling each gap with the very order that was lost repairs the order effects too.
 part proofs/planner
 
 import ./book { Book, Sheet, turns_in }
 import ./dealer { Dealer }
 import ./forms { Shape }
+import ./ledger
 import ./study { Positive }
 import ./turns { after_turns, are_level, least_used, take_turn, turns_end_level }
 
@@ -90,6 +91,10 @@ pub fn unreplaced(book: Book) -> List<Positive> {
 
 // Adds whichever sheets the next `count` sessions need and the book doesn't have yet.
 pub fn plan(edit book: Book, count: Positive) {
+  plan_ordinary(edit book, max(count - ledger.makeups_due(book).size, 0))
+}
+
+fn plan_ordinary(edit book: Book, count: Size) {
   // Every sheet that was there stays as it was, with its mark, and the new ones are waiting.
   claim book.study == old book.study and book.sheets.size >= (old book.sheets).size
   claim every at, sheet in old book.sheets { book.sheets[at] == sheet }
@@ -97,14 +102,14 @@ pub fn plan(edit book: Book, count: Positive) {
   claim book.done_counts() == (old book).done_counts()
 
   // Those sessions then have their sheets, and if they had them already, nothing is added.
-  claim if run_order(book) returns ready { ready.size >= count }
-  claim if run_order(old book) returns ready and ready.size >= count {
+  claim if ordinary_order(book) returns ready { ready.size >= count }
+  claim if ordinary_order(old book) returns ready and ready.size >= count {
     book.sheets == old book.sheets
   }
 
-  // A plan with no count lists those sessions and no more.
-  claim if sessions_to_finish(old book) returns needed and needed == count {
-    if run_order(book) returns ready { ready.size == count }
+  // If they use up what's in stock, the order has those sessions and no more.
+  claim if Queue.new(old book) returns queue and queue.is_used_up_by(count) {
+    if ordinary_order(book) returns ready { ready.size == count }
   }
 
   var queue = Queue.new(book), dealer = Dealer.new(book.study)
@@ -169,11 +174,14 @@ pub fn plan(edit book: Book, count: Positive) {
   prove if first.is_used_up_by(count) { reaches_at_most(book, count) }
 }
 
-// The number of sessions that would use up what's waiting, replace what's spoiled and end in exact
-// balance. If there's nothing to finish, it's one more block.
+// The number of sessions that would use up what's waiting, replace what's spoiled and leave every
+// form done equally often. If there's nothing to finish, it's one more block.
 pub fn sessions_to_finish(book: Book) -> Positive {
-  claim are_level(after_turns(book.done_counts(), result))
-  claim Queue.new(book).is_used_up_by(result)
+  claim if ledger.makeups_due(book) returns makeups {
+    result >= makeups.size
+      and are_level(after_turns(book.done_counts(), result - makeups.size))
+      and Queue.new(book).is_used_up_by(result - makeups.size)
+  }
 
   queue = Queue.new(book)
   var blocks = 0
@@ -184,17 +192,20 @@ pub fn sessions_to_finish(book: Book) -> Positive {
   }
 
   missing = queue.uses.sum(used => blocks - used)
-  proof if missing > 0 {
+  sessions = ledger.makeups_due(book).size + missing
+  proof if sessions > 0 {
     turns_end_level(queue.uses, blocks, missing)
   } else {
     turns_end_level(queue.uses, blocks + 1, queue.uses.size)
   }
 
-  if missing > 0 { missing } else { queue.uses.size }
+  if sessions > 0 { sessions } else { queue.uses.size }
 }
 
-// The waiting sheets in the order to run them, up to the first turn that needs a new sheet.
-pub fn run_order(book: Book) -> List<Positive> {
+pub fn run_order(book: Book) -> List<Positive> { ledger.makeups_due(book) + ordinary_order(book) }
+
+// The waiting ordinary sheets in the order to run them, up to the first turn that needs a new one.
+pub fn ordinary_order(book: Book) -> List<Positive> {
   // Each is of the form that has been done least by then, and no such order goes further.
   claim can_run(book, result)
   claim every other: List<Positive> { not can_run(book, other) or other.size <= result.size }

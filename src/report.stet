@@ -28,7 +28,7 @@ pub fn summary(study: Study) -> Text {
   ]) + lines(tips)
 }
 
-// Says which sheets a plan added, given how many there were before it.
+// Says which sheets were added, given how many there were before.
 pub fn added(book: Book, had: Size) -> Text {
   var texts = List<Text>(), new = List<Positive>()
   for at in had..book.sheets.size {
@@ -39,7 +39,7 @@ pub fn added(book: Book, had: Size) -> Text {
   }
 
   headline = if new.is_empty() { "No new sheets are needed." } else { "New: {numbers.text(new)}." }
-  lines([headline]) + lines(texts) + what_next(book)
+  lines([headline]) + lines(texts) + reminder(book) + what_next(book)
 }
 
 // Says what marking these sheets will change. A repeated mark is pointed out, since it may mean
@@ -64,6 +64,11 @@ fn listed(label: Str, list: [Positive]) -> Text {
   if list.is_empty() { "" } else { "{label}: {numbers.text(list)}.\n" }
 }
 
+fn reminder(book: Book) -> Text {
+  count = ledger.needing_makeup(book).size
+  if count == 0 { "" } else { "Lost trials that still need `sessions makeup`: {count}.\n" }
+}
+
 pub fn what_next(book: Book) -> Text {
   order = planner.run_order(book)
   if order.is_empty() { return "Run `sessions plan` before the next session.\n" }
@@ -78,7 +83,7 @@ pub fn status(book: Book) -> Text {
   text += listed("Not yet replaced", planner.unreplaced(book))
   for at, sheet in book.sheets { text += listed("Lost on sheet {at + 1}", sheet.lost) }
   if book.sheets.any(sheet => sheet.outcome is :done) { text += "\n{balance_so_far(book)}\n" }
-  text + what_next(book)
+  text + reminder(book) + what_next(book)
 }
 
 fn balance_so_far(book: Book) -> Text {

@@ -195,7 +195,7 @@ proof fn take_copy(
 
 proof fn run_order_reaches(book: Book, numbers: [Positive]) {
   require can_run(book, numbers)
-  claim if run_order(book) returns ready { ready.size >= numbers.size }
+  claim if ordinary_order(book) returns ready { ready.size >= numbers.size }
 
   pigeonhole_in_range(numbers, number => number, 1, book.sheets.size + 1)
 }

@@ -2,34 +2,52 @@
 
 pub data Line { kind: Text, item: Text, condition: Text }
 
+pub type Place = (Int, Int)  // a sheet's number and a trial's
+
 pub data Page {
   number: Int,
   outcome: Text,
-  block: Int?,
-  form: Int,
+  form: Int?,
   copy_of: Int?,
-  lines: List<Line>,
+  lines: List<Line> = [],
+  // These have an entry for each line.
+  blocks: List<Int?> = [],
+  uses: List<Text> = [],
+  originals: List<Place?> = [],
 }
 
 // No name that's used with this has a comma in it.
 pub fn pages_in(csv: Str) -> List<Page> {
   var pages = List<Page>()
   for row in csv.lines()[1..] {
-    [sheet, outcome, block, form, copy_of, trial, kind, item, condition, _, _, _] =
-      row.split(',').list() else panic("a row has twelve fields")
+    [
+      sheet,
+      outcome,
+      block,
+      form,
+      copy_of,
+      trial,
+      kind,
+      item,
+      condition,
+      use,
+      for_sheet,
+      for_trial,
+    ] = row.split(',').list() else panic("a row has twelve fields")
     if trial == "1" {
       pages.push(Page {
         number: pages.size + 1,
         outcome,
-        block: block.to_int(),
-        form: form.to_int() else panic("a form is a number"),
+        form: form.to_int(),
         copy_of: copy_of.to_int(),
-        lines: [],
       })
     }
 
     edit page = pages.last() else panic("trials are numbered from 1")
     page.lines.push(Line { kind, item, condition })
+    page.blocks.push(block.to_int())
+    page.uses.push(use)
+    page.originals.push(for_sheet.to_int().map(number => (number, for_trial.to_int() else 0)))
     expect (sheet, trial) == ("{page.number}", "{page.lines.size}")
   }
 

@@ -2,7 +2,9 @@
 import server/scenarios {
   CommandResult, check_all_or_nothing, check_concurrent, read_file, run_command, write_file,
 }
-import ./export_model { Page, block_for, order_for, pages_in, pair_counts }
+import random
+import ./export_model { Page, Place, block_for, order_for, pages_in, pair_counts }
+import ./makeup_model { Model }
 import ./samples { spread }
 
 const forest: [u8] = embed "../examples/forest.txt"
@@ -539,10 +541,11 @@ fn expect_rules(pages: [Page], length: Int, forms: Int) {
     expect page.lines.size == length and Set.of(page.lines.map(line => line.item)).size == length
     expect page.lines.all(line => (line.kind == "sound") == line.item.ends_with(".wav"))
     expect page.lines.chunks_by(line => line.condition[..]).all(run => run.size <= 2)
-    expect page.block == block_for(pages, page, forms)
+    expect page.form is not none
+      and page.blocks.all(block => block == block_for(pages, page, forms))
     if page.copy_of is some(original) { expect page.lines == pages[original - 1].lines }
-    if page.block is some(block) {
-      expect spread(pair_counts(pages.filter(other => other.block == block), items, conditions))
+    if page.blocks[0] is some(block) {
+      expect spread(pair_counts(pages.filter(other => other.blocks[0] == block), items, conditions))
         == 0
     }
   }
@@ -584,5 +587,142 @@ test "whatever the commands, what's printed and exported agrees with a plain mod
     }
 
     for page in pages { expect_printed_as_exported(page) }
+  })
+}
+
+// Gives one command that's chosen at random, and notes the lost marks that it should leave.
+fn act_at_random(edit model: Model, edit rng: random.Rng) {
+  done = model.pages.filter(page => page.outcome == "done").map(page => page.number)
+  waiting = model.pages.filter(page => page.outcome == "waiting").map(page => page.number)
+  match rng.below(12) {
+    0..=2 => {
+      // The latest sheets are the likeliest to have stand-ins.
+      number = rng.choice(done.last_items(1 + rng.below(6))) else return
+      last = 1 + rng.below(model.pages[0].lines.size)
+      first = 1 + rng.below(last)
+      _ = output_of("lost b {number} {first}-{last}")
+      for trial in first..=last { _ = model.lost.push_unique((number, trial)) }
+    }
+    3 => {
+      place = rng.choice(model.lost) else return
+      _ = output_of("kept b {place.0} {place.1}")
+      model.lost.retain(other => other != place)
+    }
+    4 => {
+      number = 1 + rng.below(model.pages.size)
+      _ = output_of("unmark b {number}")
+      model.lost.retain(place => place.0 != number)
+    }
+    5 => _ = output_of("spoiled b {rng.choice(waiting) else return}")
+    6 => _ = output_of("done b {rng.choice(waiting) else return}")
+    7 | 8 => _ = output_of("done b {model.run_order().first() else return}")
+    9 => {
+      count = 1 + rng.below(4)
+      _ = output_of("plan b {count}")
+      now = Model { ..model, pages: pages_in(output_of("export b")) }
+      expect now.pages[model.pages.size..].all(page => page.form is not none)
+      expect now.run_order().size >= count and (model.run_order().size < count or now == model)
+    }
+    else => _ = output_of("makeup b")
+  }
+}
+
+// Returns how many sheets `makeup` deals, having tried it on a copy of the book.
+fn try_makeup(model: Model) -> Int {
+  write_file("copy", read_file("b") else panic("the book was started"))
+  _ = output_of("makeup copy")
+  new = pages_in(output_of("export copy"))[model.pages.size..].list()
+  expect new.all(page => page.form is none and page.outcome == "waiting")
+  expect new.flat_map(page => page.originals.filter_map(place => place)).sorted()
+    == model.needing_makeup().sorted()
+  new.size
+}
+
+fn times_each(model: Model, places: [Place]) -> List<Int> {
+  lines = places.map(place => model.line(place))
+  pair_counts(
+    [Page { number: 0, outcome: "", form: none, copy_of: none, lines }],
+    items,
+    conditions,
+  )
+}
+
+fn expect_exported_as_modeled(model: Model) {
+  for place in model.places() {
+    page = model.pages[place.0 - 1]
+    expect (page.uses[place.1 - 1], page.blocks[place.1 - 1])
+      == (model.use(place), model.block(place))
+    if model.original(place) is some(original) {
+      expect model.line(place) == model.line(original)
+        and model.pages[original.0 - 1].form is not none
+    }
+  }
+
+  // No lost trial is forgotten or counted twice.
+  ordinary = model.pages.filter(page => page.outcome == "done" and page.form is not none)
+  expect times_each(
+    model,
+    model.places().filter(place => model.use(place) == "counts") + model.owed(),
+  ) == pair_counts(ordinary, items, conditions)
+}
+
+fn expect_status_as_modeled(model: Model) {
+  status = output_of("status b")
+  order = model.run_order().map(number => Positive(number))
+  needing = model.needing_makeup().size
+  reminder = "Lost trials that still need `sessions makeup`: {needing}."
+  expect status.lines().filter(line => line.starts_with("Lost trials")).size == Int(needing > 0)
+  expect needing == 0 or status.lines().last_items(2)[0] == reminder
+  expect status.ends_with(
+    if order.is_empty() { "next session.\n" } else { "order: {numbers.text(order)}.\n" }
+  )
+  if not model.pages.any(page => page.outcome == "done") { return }
+
+  blocks = model.places()
+    .filter(place => model.block(place) is not none)
+    .group_by(place => model.block(place) else 0)
+  for _, places in blocks { expect spread(times_each(model, places)) == 0 }
+  expect status.contains("\n{blocks.size} complete block")
+
+  sessions = model.forms_behind() + model.makeups_due().size + try_makeup(model)
+  expect status.contains(
+    if sessions == 0 { "are in exact balance" } else { "needs {sessions} more" }
+  )
+  counts = times_each(model, model.places().filter(place => model.use(place) == "counts"))
+  expect status.words()
+    .list()
+    .join(" ")
+    .contains("in a condition {counts.min() else 0} {counts.max() else 0} an item")
+}
+
+test "whatever is lost, kept, made up or unmarked, the program agrees with a plain model"
+    with scenarios {
+  set_time_limit(120s)
+  (length, streak, forms) = each((2, 1, 4), (3, 2, 8), (4, 1, 2))
+  seed = each(1..=6)
+  with_tool(() => {
+    lists = "[conditions]\nquiet\nrain\n[pictures]\na.jpg\nb.jpg\n[sounds]\nc.wav\nd.wav\n"
+    write_file("small.txt", "length: {length}\nstreak: {streak}\n{lists}")
+    for command in ["start b small.txt", "plan b", "done b 1-{forms}"] { _ = output_of(command) }
+
+    var model = Model { pages: pages_in(output_of("export b")), forms }, rng = random.new(seed)
+    for _ in 0..60 {
+      act_at_random(edit model, edit rng)
+      now = pages_in(output_of("export b"))
+      for at, page in model.pages {
+        expect (now[at].lines, now[at].originals) == (page.lines, page.originals)
+      }
+
+      model.pages = now
+      expect_exported_as_modeled(model)
+      expect_status_as_modeled(model)
+    }
+
+    _ = output_of("makeup b")
+    _ = output_of("done b {output_of("plan b").cut_last(':').1?.trim_suffix(".\n").trim() else ""}")
+    model.pages = pages_in(output_of("export b"))
+    expect model.owed().is_empty() and output_of("status b").contains("are in exact balance")
+    expect_status_as_modeled(model)
+    for page in model.pages { expect_printed_as_exported(page) }
   })
 }

@@ -38,3 +38,33 @@ awk -F, '
     for (key in positions) if (positions[key] != 100) fail(key " is out of balance")
   }
 ' trials.csv
+
+# Every thirtieth sheet loses most of its trials, and ten lose all that they have in one condition.
+awk -F, '
+  $10 != "counts" { next }
+  ($1 > 20 && $1 % 30 == 0 && $6 > 10) || ($1 <= 10 && $9 == "condition 1") { lost[$1] = lost[$1] " " $6 }
+  END { for (sheet in lost) print sheet lost[sheet] }
+' trials.csv | while read -r marks; do "$PROGRAM" lost book.json $marks > /dev/null; done
+"$PROGRAM" status book.json | grep -qF '0 complete blocks'
+new=$("$PROGRAM" makeup book.json | sed -n 's/^New: \(.*\)\.$/\1/p')
+"$PROGRAM" done book.json "$new" > /dev/null
+"$PROGRAM" status book.json | grep -qF 'are in exact balance'
+"$PROGRAM" export book.json > trials.csv
+
+awk -F, '
+  function fail(why) { print why; failed = 1; exit 1 }
+  NR == 1 { next }
+  seen[$1 "," $8]++ { fail("sheet " $1 " repeats " $8) }
+  { run = ($1 == sheet && $9 == condition) ? run + 1 : 1; sheet = $1; condition = $9 }
+  run > 2 { fail("sheet " $1 " breaks the streak") }
+  $3 == 1 { pairs[$8 "," $9]++ }
+  $10 == "lost" { lost++; if (++by_item[$8] > most) most = by_item[$8] }
+  $4 == "" && $6 == 1 { makeups++ }
+  END {
+    if (failed) exit 1
+    for (key in pairs) { if (pairs[key] != 41) fail(key " is out of balance"); count++ }
+    if (count != 6000) fail("some items are missing from a condition")
+    if (lost < 8000) fail("too few trials were lost")
+    if (makeups > most && (makeups - 1) * 410 >= lost) fail("fewer make-up sheets would do")
+  }
+' trials.csv

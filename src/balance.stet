@@ -1,9 +1,9 @@
 // Measures how balanced the completed sessions are.
 part proofs/balance
 
-import ./book { Book, Sheet }
+import ./book { Book, Sheet, Spot }
 import ./forms { Shape, forms_in_turn_are_fair, times_by_blocks, walks_join }
-import ./ledger { Counted }
+import ./ledger { Counted, counts_once, is_count_of, is_owed, owes_nothing }
 import ./makeup
 import ./study { Positive, Study, Trial }
 import ./turns { are_in_turn, are_level }
@@ -84,6 +84,43 @@ pub proof fn blocks_are_exact(book: Book, block: [Positive], a: Trial, b: Trial)
   forms_in_turn_are_fair(shape, block.size, block.size, b)
 }
 
+// How many of the trials that count for one sheet's have this item and condition.
+pub spec fn times_counted_in(book: Book, row: [Spot?], trial: Trial) -> Int {
+  row.count(entry => entry is some(spot) and book.has_trial(spot, trial))
+}
+
+pub spec fn times_counted_for(
+  book: Book,
+  counted: Counted,
+  numbers: [Positive],
+  trial: Trial,
+) -> Int {
+  numbers.sum(number => if counted.get(number - 1) is some(row) {
+    times_counted_in(book, row, trial)
+  } else {
+    0
+  })
+}
+
+// In each complete block, the trials that count have every item in every condition equally often.
+pub proof fn complete_blocks_are_exact(
+  book: Book,
+  counted: Counted,
+  block: [Positive],
+  a: Trial,
+  b: Trial,
+) {
+  require is_count_of(book, counted), numbered_blocks(book).has(block), is_complete(block, counted)
+  require is_in_study(book, a), is_in_study(book, b)
+  claim times_counted_for(book, counted, block, a)
+    == times_counted_for(book, counted, block, b)
+    >= 1
+
+  blocks_are_exact(book, block, a, b)
+  block_counts_whole(book, counted, block, a)
+  block_counts_whole(book, counted, block, b)
+}
+
 // However few sheets are done, if they took the forms in turn then no item has been in a condition
 // two times more than another item has, in that condition or any other.
 pub proof fn stopping_early_is_fair(
@@ -124,6 +161,29 @@ pub spec fn times_completed(book: Book, trial: Trial) -> Int {
   })
 }
 
+pub spec fn times_counted(book: Book, counted: Counted, trial: Trial) -> Int {
+  counted.sum(row => times_counted_in(book, row, trial))
+}
+
+// While nothing is owed, the trials that count are as balanced as if none had been lost.
+pub proof fn made_up_is_whole(book: Book, counted: Counted, trial: Trial) {
+  require is_count_of(book, counted), owes_nothing(book)
+  claim times_counted(book, counted, trial) == times_completed(book, trial)
+
+  first_sheets_count_whole(book, counted, counted.size, trial)
+}
+
+// If `status` says that no more sessions are needed, the trials that count are in exact balance.
+pub proof fn none_needed_is_exact(book: Book, counted: Counted, a: Trial, b: Trial) {
+  require is_count_of(book, counted), sessions_to_balance(book) == 0
+  require is_in_study(book, a), is_in_study(book, b)
+  claim times_counted(book, counted, a) == times_counted(book, counted, b)
+
+  level_is_exact(book, a, b)
+  made_up_is_whole(book, counted, a)
+  made_up_is_whole(book, counted, b)
+}
+
 // If the completed sheets took the forms in turn, in whatever order they were run, then no item has
 // been in a condition two times more than another has, in that one or any other.
 pub proof fn in_turn_is_fair(book: Book, a: Trial, b: Trial) {
@@ -160,7 +220,7 @@ pub proof fn level_is_exact(book: Book, a: Trial, b: Trial) {
 // How many more sessions would put every completed ordinary sheet in a complete block.
 pub fn sessions_to_balance(book: Book) -> Int {
   claim result >= 0
-  claim (result == 0) == (are_level(book.done_counts()) and ledger.owed(book).is_empty())
+  claim (result == 0) == (are_level(book.done_counts()) and owes_nothing(book))
 
   sizes = done_by_form(book).map(sheets => sheets.size)
   most = sizes.max() else panic("a block has at least one form")

@@ -132,6 +132,10 @@ pub spec fn Book.is_marked(self, number: Int, outcome: Outcome) -> Bool {
   1 <= number <= @sheets.size and @sheets[number - 1].outcome == outcome
 }
 
+pub spec fn Book.has_trial(self, spot: Spot, trial: Trial) -> Bool {
+  @sheets.get(spot.sheet - 1) is some(sheet) and sheet.trials.get(spot.trial - 1) == trial
+}
+
 // Where a sheet stands among those of its form. A copy stands where its original would have.
 pub spec fn Book.place(self, number: Int) -> Int {
   if @sheets.get(number - 1) is some(sheet) and sheet.copy_of is some(original) {
@@ -292,6 +296,11 @@ pub fn Book.mark_trials(edit self, number: Positive, trials: [Positive], mark: T
   var lost = List<Positive>()
   had = @sheets[number - 1].lost
   for at in 0..@study.length {
+    invariant every i, trial in lost { trial <= at and (i == 0 or lost[i - 1] < trial) }
+    invariant every trial in 1..=at {
+      lost.has(trial) == if trials.has(trial) { mark == :lost } else { had.has(trial) }
+    }
+
     is_lost = if trials.has(at + 1) { mark is :lost } else { had.has(at + 1) }
     if is_lost { lost.push(at + 1) }
   }

@@ -5,10 +5,10 @@
 // Filling each gap with the very order that was lost repairs the order effects too.
 part proofs/planner
 
-import ./book { Book, Sheet, turns_in }
+import ./book { Book, Sheet, Spot, turns_in }
 import ./dealer { Dealer }
 import ./forms { Shape }
-import ./ledger
+import ./ledger { due_sheets, is_due, is_owed }
 import ./study { Positive }
 import ./turns { after_turns, are_level, least_used, take_turn, turns_end_level }
 
@@ -91,24 +91,45 @@ pub fn unreplaced(book: Book) -> List<Positive> {
 
 // Adds whichever sheets the next `count` sessions need and the book doesn't have yet.
 pub fn plan(edit book: Book, count: Positive) {
-  plan_ordinary(edit book, max(count - ledger.makeups_due(book).size, 0))
-}
-
-fn plan_ordinary(edit book: Book, count: Size) {
-  // Every sheet that was there stays as it was, with its mark, and the new ones are waiting.
-  claim book.study == old book.study and book.sheets.size >= (old book.sheets).size
-  claim every at, sheet in old book.sheets { book.sheets[at] == sheet }
-  claim every at in (old book.sheets).size..book.sheets.size { book.sheets[at].outcome is :waiting }
-  claim book.done_counts() == (old book).done_counts()
+  claim only_adds_ordinary(old book, book) and book.done_counts() == (old book).done_counts()
+  claim due_sheets(book) == due_sheets(old book)
 
   // Those sessions then have their sheets, and if they had them already, nothing is added.
+  claim if run_order(book) returns ready { ready.size >= count }
+  claim if run_order(old book) returns ready and ready.size >= count {
+    book.sheets == old book.sheets
+  }
+
+  // A plan with no count lists those sessions and no more.
+  claim if sessions_to_finish(old book) returns needed and needed == count {
+    if run_order(book) returns ready { ready.size == count }
+  }
+
+  plan_ordinary(edit book, max(count - ledger.makeups_due(book).size, 0))
+  proof same_are_due(old book, book)
+}
+
+// Every sheet that was there stays as it was, with its marks. The new ones are ordinary and
+// waiting.
+pub spec fn only_adds_ordinary(book: Book, later: Book) -> Bool {
+  later.study == book.study
+    and later.sheets.size >= book.sheets.size
+    and (every at, sheet in book.sheets { later.sheets[at] == sheet })
+    and every at in book.sheets.size..later.sheets.size {
+      later.sheets[at].outcome is :waiting and later.sheets[at].form is not none
+    }
+}
+
+// The same, for the sessions that come after the make-up sheets.
+fn plan_ordinary(edit book: Book, count: Size) {
+  claim only_adds_ordinary(old book, book) and book.done_counts() == (old book).done_counts()
   claim if ordinary_order(book) returns ready { ready.size >= count }
   claim if ordinary_order(old book) returns ready and ready.size >= count {
     book.sheets == old book.sheets
   }
 
-  // If they use up what's in stock, the order has those sessions and no more.
-  claim if Queue.new(old book) returns queue and queue.is_used_up_by(count) {
+  claim if sessions_to_finish(old book) returns needed
+      and needed == due_sheets(old book).size + count {
     if ordinary_order(book) returns ready { ready.size == count }
   }
 
@@ -177,11 +198,9 @@ fn plan_ordinary(edit book: Book, count: Size) {
 // The number of sessions that would use up what's waiting, replace what's spoiled and leave every
 // form done equally often. If there's nothing to finish, it's one more block.
 pub fn sessions_to_finish(book: Book) -> Positive {
-  claim if ledger.makeups_due(book) returns makeups {
-    result >= makeups.size
-      and are_level(after_turns(book.done_counts(), result - makeups.size))
-      and Queue.new(book).is_used_up_by(result - makeups.size)
-  }
+  spec makeups = due_sheets(book).size
+  claim result >= makeups and are_level(after_turns(book.done_counts(), result - makeups))
+  claim Queue.new(book).is_used_up_by(result - makeups)
 
   queue = Queue.new(book)
   var blocks = 0
@@ -202,7 +221,11 @@ pub fn sessions_to_finish(book: Book) -> Positive {
   if sessions > 0 { sessions } else { queue.uses.size }
 }
 
-pub fn run_order(book: Book) -> List<Positive> { ledger.makeups_due(book) + ordinary_order(book) }
+pub fn run_order(book: Book) -> List<Positive> {
+  claim result == due_sheets(book) + ordinary_order(book)
+
+  ledger.makeups_due(book) + ordinary_order(book)
+}
 
 // The waiting ordinary sheets in the order to run them, up to the first turn that needs a new one.
 pub fn ordinary_order(book: Book) -> List<Positive> {

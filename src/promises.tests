@@ -13,3 +13,18 @@ test "a study that follows the plan waits for a replacement, and is then finishe
   finish(edit book)
   expect outcomes(book) == "done spoiled done done done done done"
 }
+
+test "a study that loses trials, and then a stand-in, is made up and finished" {
+  var steps: List<Step> = [
+    :plan(2),
+    :complete(2),
+    :mark_trial(Spot { sheet: 1, trial: 2 }, :lost),
+    :make_up,
+    :complete(1),
+  ]
+  for trial in 1..=6 { steps.push(:mark_trial(Spot { sheet: 3, trial }, :lost)) }
+  var book = follow_the_plan(sample(6, 3, 6), steps)
+  expect ledger.owed(book) == [Spot { sheet: 1, trial: 2 }]
+  counted = make_up_and_finish(edit book)
+  expect outcomes(book) == "done done done done done" and counted[0][1]?.sheet == 4
+}

@@ -72,3 +72,53 @@ proof fn completed_by_counts(book: Book, blocks: Int, ahead: Int, trial: Trial) 
   times_by_blocks(Shape.of(book.study), forms, blocks * forms + ahead, trial)
   division_is_unique(blocks * forms + ahead, forms, blocks, ahead)
 }
+
+// A sheet that owes nothing has a trial that counts for each of its own, and is just like it.
+proof fn row_counts_whole(book: Book, counted: Counted, index: Int, end: Int, trial: Trial) {
+  require is_count_of(book, counted), 0 <= index < counted.size, 0 <= end <= counted[index].size
+  require every entry in counted[index] { entry is not none }
+  decreases end
+  claim end <= book.sheets[index].trials.size
+  claim times_counted_in(book, counted[index][..end], trial)
+    == book.sheets[index].trials[..end].count_of(trial)
+
+  if end > 0 {
+    row_counts_whole(book, counted, index, end - 1, trial)
+    if counted[index][end - 1] is some(spot) {
+      counts_once(book, spot, Spot { sheet: index + 1, trial: end }, spot)
+    }
+  }
+}
+
+proof fn block_counts_whole(book: Book, counted: Counted, numbers: [Positive], trial: Trial) {
+  require is_count_of(book, counted)
+  require every number in numbers {
+    book.is_marked(number, :done)
+      and book.sheets[number - 1].form is not none
+      and every entry in counted[number - 1] { entry is not none }
+  }
+
+  decreases numbers.size
+  claim times_counted_for(book, counted, numbers, trial) == times_on(book, numbers, trial)
+
+  if numbers.last() is some(number) {
+    block_counts_whole(book, counted, numbers[..numbers.size - 1], trial)
+    row_counts_whole(book, counted, number - 1, book.study.length, trial)
+  }
+}
+
+proof fn first_sheets_count_whole(book: Book, counted: Counted, end: Int, trial: Trial) {
+  require is_count_of(book, counted), owes_nothing(book), 0 <= end <= counted.size
+  decreases end
+  claim counted[..end].sum(row => times_counted_in(book, row, trial))
+    == book.sheets[..end].sum(sheet => if sheet.outcome == :done and sheet.form is not none {
+      sheet.trials.count_of(trial)
+    } else {
+      0
+    })
+
+  if end > 0 {
+    first_sheets_count_whole(book, counted, end - 1, trial)
+    row_counts_whole(book, counted, end - 1, counted[end - 1].size, trial)
+  }
+}

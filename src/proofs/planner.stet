@@ -199,3 +199,23 @@ proof fn run_order_reaches(book: Book, numbers: [Positive]) {
 
   pigeonhole_in_range(numbers, number => number, 1, book.sheets.size + 1)
 }
+
+// New ordinary sheets change nothing about what's owed.
+proof fn same_are_due(book: Book, later: Book) {
+  require only_adds_ordinary(book, later)
+  claim due_sheets(later) == due_sheets(book)
+
+  prove every spot: Spot { is_owed(later, spot) == is_owed(book, spot) }
+  prove every number in 1..=later.sheets.size { is_due(later, number) == is_due(book, number) }
+
+  same_due_up_to(book, later, later.sheets.size)
+}
+
+proof fn same_due_up_to(book: Book, later: Book, end: Int) {
+  require 0 <= end, every number in 1..=end { is_due(later, number) == is_due(book, number) }
+  decreases end
+  claim range_list(1, end + 1).filter(number => is_due(later, number))
+    == range_list(1, min(end, book.sheets.size) + 1).filter(number => is_due(book, number))
+
+  if end > 0 { same_due_up_to(book, later, end - 1) }
+}

@@ -118,7 +118,7 @@ pub proof fn complete_blocks_are_exact(
 
   blocks_are_exact(book, block, a, b)
   block_counts_whole(book, counted, block, a)
-  block_counts_whole(book, counted, block, b)
+  block_counts_whole(book, counted, block, b)  // The argument is the same for both trials.
 }
 
 // However few sheets are done, if they took the forms in turn then no item has been in a condition
@@ -181,7 +181,7 @@ pub proof fn none_needed_is_exact(book: Book, counted: Counted, a: Trial, b: Tri
 
   level_is_exact(book, a, b)
   made_up_is_whole(book, counted, a)
-  made_up_is_whole(book, counted, b)
+  made_up_is_whole(book, counted, b)  // The argument is the same for both trials.
 }
 
 // If the completed sheets took the forms in turn, in whatever order they were run, then no item has
@@ -224,7 +224,11 @@ pub fn sessions_to_balance(book: Book) -> Int {
 
   sizes = done_by_form(book).map(sheets => sheets.size)
   most = sizes.max() else panic("a block has at least one form")
-  sizes.sum(size => most - size) + makeup.sessions_needed(book)
+  ordinary = sizes.sum(size => most - size)
+
+  // The ordinary sessions depend on the forms' counts alone, whatever is owed.
+  prove ordinary >= 0 and (ordinary == 0) == are_level(book.done_counts())
+  ordinary + makeup.sessions_needed(book)
 }
 
 // These are counted from the trials themselves, so they don't take the forms' balance on trust. The

@@ -57,12 +57,6 @@ fn first_stand_ins(book: Book, outcome: Outcome) -> Map<Spot, Spot> {
 
   var found = Map<Spot, Spot>()
   for index, sheet in book.sheets {
-    invariant every original: Spot {
-      found.has(original) == has_stand_in(book.sheets[..index], original, outcome)
-    }
-
-    invariant every original, spot in found { is_first_stand_in(book, spot, original, outcome) }
-
     if sheet.outcome != outcome { continue }
     for at, stood_for in sheet.stands_for {
       invariant every original: Spot {
@@ -70,8 +64,6 @@ fn first_stand_ins(book: Book, outcome: Outcome) -> Map<Spot, Spot> {
           == (has_stand_in(book.sheets[..index], original, outcome)
             or any earlier in 0..at { stands_in_at(sheet, earlier, original) })
       }
-
-      invariant every original, spot in found { is_first_stand_in(book, spot, original, outcome) }
 
       if stood_for is some(original) and not sheet.lost.has(at + 1) and not found.has(original) {
         found[original] = Spot { sheet: index + 1, trial: at + 1 }
@@ -147,12 +139,6 @@ pub fn owed(book: Book) -> List<Spot> {
   stand_ins = first_stand_ins(book, :done)
   var spots = List<Spot>()
   for index, sheet in book.sheets {
-    invariant every spot: Spot {
-      spots.has(spot) == (is_owed(book, spot) and spot.sheet <= index)
-    }
-
-    invariant spots.all_distinct(spot => spot)
-
     if sheet.is_makeup() { continue }
     for at, trial in sheet.lost {
       invariant every spot: Spot {

@@ -151,6 +151,8 @@ fn plan_ordinary(edit book: Book, count: Size) {
     invariant book.done_counts() == (old book).done_counts()
     invariant order.size == session and queue.uses == after_turns(book.done_counts(), session)
     invariant can_run(book, order) and is_stock_of(book, queue.stock, order)
+
+    // A sheet is only added if the order fell short.
     invariant identical(book, old book) or reaches_at_most(old book, count - 1)
 
     // Nothing is dealt into stock, so it only runs down.

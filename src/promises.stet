@@ -101,7 +101,7 @@ pub fn make_up_and_finish(edit book: Book) -> Counted {
     }
   } by {
     made_up_is_whole(book, result, a)
-    made_up_is_whole(book, result, b)
+    made_up_is_whole(book, result, b)  // The argument is the same for both trials.
   }
 
   makeup.deal(edit book)
@@ -138,7 +138,6 @@ fn complete(edit book: Book, order: [Positive]) {
     invariant has_completed(old book, book, order[..at])
 
     spec form = planner.form_due(old book, at - makeups)
-    spec counts = book.done_counts()
     prove if at < makeups {
       book.sheets[number - 1].form is none
     } else {
@@ -146,8 +145,6 @@ fn complete(edit book: Book, order: [Positive]) {
     }
 
     book.mark(number, :done)
-    prove book.done_counts()
-      == if at < makeups { counts } else { counts.with_item_at(form, counts[form] + 1) }
   }
 }
 

@@ -78,7 +78,6 @@ proof fn front_decides(book: Book, stock: [Deque<Positive>], taken: [Positive]) 
 
   prove is_stock(book, form, numbers, taken)
   if numbers.is_empty() or not book.is_marked(numbers[0], :waiting) {
-    prove is_stuck(book, taken)
     prove every other: List<Positive> {
       if can_run(book, other) { other.size <= taken.size }
     } by {
@@ -204,9 +203,6 @@ proof fn run_order_reaches(book: Book, numbers: [Positive]) {
 proof fn same_are_due(book: Book, later: Book) {
   require only_adds_ordinary(book, later)
   claim due_sheets(later) == due_sheets(book)
-
-  prove every spot: Spot { is_owed(later, spot) == is_owed(book, spot) }
-  prove every number in 1..=later.sheets.size { is_due(later, number) == is_due(book, number) }
 
   same_due_up_to(book, later, later.sheets.size)
 }

@@ -28,7 +28,23 @@ printer at hand you can renumber the old page. Sheets that you've already printe
     sessions print forest.json 7                   # just these sheets
     sessions status forest.json                    # how balanced is it so far?
     sessions unmark forest.json 3                  # take back a mistaken mark
-    sessions export forest.json > trials.csv       # every trial, with its sheet's outcome and block
+    sessions export forest.json > trials.csv       # every trial, with its outcome, block and use
+
+## Losing single trials
+
+If a dog barks over one sound, mark the sheet as done and just that trial as lost:
+
+    sessions lost forest.json 1 3 7-8              # trials 3, 7 and 8 of sheet 1
+    sessions kept forest.json 1 8                  # take one back
+    sessions makeup forest.json                    # gather what's lost onto the fewest extra sheets
+
+A lost trial is *owed* until a *stand-in* for it, with the same item and condition, has been done on a
+*make-up sheet* and isn't itself lost. The rest of that sheet is *fillers*, which never count, and its
+page doesn't show which they are. Make-up sheets lead the run order, and are printed and marked like
+the *ordinary* ones. If you spoil one or lose a stand-in, run `makeup` again.
+
+In the export, `use` is `counts`, `lost` or `spare` for each trial of a done sheet, and `for_sheet` and
+`for_trial` name a stand-in's original. Only the trials that count in a complete block have a `block`.
 
 ## The design
 
@@ -57,26 +73,33 @@ that begins with # is a comment. Items are just names, and no file of that name 
 
 A *form* is one choice of items and their conditions, and a *block* is one sheet of every form. It's
 the fewest sheets that can have every item in every condition equally often. Its size depends a lot
-on the length, so `check` suggests nearby lengths that need fewer volunteers.
+on the length, so `check` suggests nearby lengths that need fewer volunteers. A block is *complete* once
+all of its sheets are done and none of their trials is owed.
 
 ## What you can rely on
 
 **Proved, for every design:**
-- **Blocks.** Within each complete block, every item appears in every condition exactly equally often,
-  and no fewer sheets could do that. Every complete block is found, and no sheet is in two.
+- **Blocks.** Within each complete block, the trials that count have every item in every condition
+  exactly equally often, and no fewer sheets could do that. Every complete block is found, and no sheet
+  is in two.
+- **Lost trials.** Each trial of a done ordinary sheet is either owed, or has exactly one trial that
+  counts for it, with its item and condition. No trial counts for two, and no lost one counts.
 - **Stopping early.** If each sheet that you complete was the next in the run order, then at any point
-  the counts of each item in each condition differ by at most one. That holds however you plan, and
-  whichever sheets are spoiled. It doesn't cover a sheet that's run out of turn, or taking back a
-  mark of done.
-- **Repair.** The run order always takes the form that has been done least, and goes as far as the
-  book's sheets allow. After any mix of spoiled, skipped and corrected sheets, completing all
-  that a `plan` with no count says to run ends in exact balance. The number of sessions that `status`
-  says are still needed is zero only if the balance is exact.
+  the counts of each item in each condition differ by at most one, on the ordinary sheets taken whole.
+  While nothing is owed, the trials that count give the same numbers. That holds however you plan, and
+  whatever is spoiled, lost or made up. It doesn't cover a sheet that's run out of turn, or taking back
+  a mark of done.
+- **Repair.** The run order begins with the waiting make-up sheets that stand in for something owed.
+  Then it always takes the form that has been done least, and goes as far as the book's sheets allow.
+  After any mix of spoiled, skipped and corrected sheets, completing all that a `plan` with no count
+  says to run ends in exact balance, if every owed trial had a stand-in waiting. The number of sessions
+  that `status` says are still needed is zero only if nothing is owed and the balance is exact.
 - **Planning.** After `plan COUNT`, the run order has at least COUNT sheets, and if it had them
-  already, nothing is added. Planning never changes or removes a sheet or its mark, and a copy has
-  the very trials of its original.
-- **Marking.** The sheets that you name get the mark, and nothing else changes. A refused command
-  marks nothing, and a sheet never goes between done and spoiled without being unmarked.
+  already, nothing is added. `plan` adds only ordinary sheets, and `makeup` only make-up sheets. Neither
+  changes or removes a sheet or its marks, and a copy has the very trials of its original.
+- **Marking.** The sheets or trials that you name get the mark, and nothing else changes, except that
+  unmarking a sheet clears its lost marks. A refused command marks nothing, only a done sheet has lost
+  trials, and a sheet never goes between done and spoiled without being unmarked.
 - **No item twice.** No form has an item twice, and no two of a book's items or conditions have the
   same name, whether it was just started or was read from a file. Starting a book neither loses nor
   repeats any item that was read from the design.
@@ -85,15 +108,22 @@ on the length, so `check` suggests nearby lengths that need fewer volunteers.
 
 The proofs are about the book in memory and its saved text. They cover the calls that finish, so they
 don't rule out a crash, and they trust Stet's libraries, as for which spellings are the same name.
-[src/promises.stet](src/promises.stet) has the two that span several commands, and
+[src/promises.stet](src/promises.stet) has those that span several commands, and
 `stet prove --list-claims` lists them all.
 
 **Checked whenever a sheet is dealt or read from the book,** by a check that's proved to accept just
-the right sheets: it has just the trials of its form, so no item twice, and no condition runs longer
-than the streak. A dealt sheet that failed would stop `plan` with nothing saved. That dealing always
-passes this check is only tested.
+the right sheets: an ordinary sheet has just the trials of its form. A make-up sheet is of full length,
+and each stand-in has the item and condition of its original, on an ordinary sheet. Neither has an item
+twice, or a condition that runs longer than the streak. `makeup` also checks that it leaves no owed
+trial without a stand-in waiting. A failed check would stop `plan` or `makeup` with nothing saved. That
+dealing always passes these checks is only tested.
 
 **Only tested:**
+- `makeup` deals just one stand-in for each trial that needs one, in mixed order among the fillers. It
+  uses the fewest sheets, which is compared with a search of every way in small cases, and `status`
+  counts as many.
+- Make-up sheets don't alter the trials or the turns of the ordinary ones. They also play no part in
+  the order effects or the shares of sounds, so the next five points are about ordinary sheets, whole.
 - Of one form's sheets, the earliest dealt is run first, and counts toward the earliest block. A
   `plan` with no count uses every waiting sheet and replaces every spoiled one, and repeating it adds
   nothing.
@@ -111,8 +141,9 @@ passes this check is only tested.
   sheets of books in which one sheet in four was spoiled and replanned.
 - Reading the design, which also refuses a name that's the same as another but for its spacing or an
   invisible character.
-- Reading the command line, including sheet numbers, and all that's printed or exported. The pages,
-  the run order and the export's blocks are compared with a plain model.
+- Reading the command line, including sheet and trial numbers, and all that's printed or exported,
+  including the table in `status`. The pages, the run order, the sessions still needed and the export's
+  blocks and uses are compared with a plain model.
 - Writing the file. A change to the book is saved whole or not at all, even in a power cut or with two
   commands at once.
 

@@ -30,7 +30,8 @@ pub fn fewest_sheets(study: Study, stand_ins: [Slot]) -> Int {
 }
 
 pub fn share_out(study: Study, stand_ins: [Slot]) -> List<List<Slot>> {
-  // Dealing them around, an item at a time, leaves no sheet too long or with an item twice.
+  // Dealing them around, an item at a time, makes the sheets equally long, to within one, and
+  // leaves none with an item twice.
   count = fewest_sheets(study, stand_ins)
   var sheets = List.filled(count, List<Slot>())
   for at, slot in stand_ins.sorted_by(slot => slot.trial.item) { sheets[at % count].push(slot) }
@@ -42,11 +43,7 @@ pub fn share_out(study: Study, stand_ins: [Slot]) -> List<List<Slot>> {
     for crowded in 0..count {
       while count_in(sheets[crowded], condition) > limit {
         while count_in(sheets[roomy], condition) >= limit { roomy += 1 }
-        sheets.edit_two(
-          crowded,
-          roomy,
-          (from, to) => hand_over(study, edit from, edit to, condition),
-        )
+        sheets.edit_two(crowded, roomy, (from, to) => trade(edit from, edit to, condition))
       }
     }
   }
@@ -58,9 +55,9 @@ fn count_in(slots: [Slot], condition: Int) -> Int {
   slots.count(slot => slot.trial.condition == condition)
 }
 
-// Moves a trial in this condition to a sheet that has fewer, and takes one in another condition
-// back if that sheet would be too long or have the item twice.
-fn hand_over(study: Study, edit from: List<Slot>, edit to: List<Slot>, condition: Int) {
+// Trades a trial in this condition for one in another, so that neither sheet has an item twice. The
+// first sheet has at least two more in the condition, and is at most one trial longer.
+fn trade(edit from: List<Slot>, edit to: List<Slot>, condition: Int) {
   var places = Map<Size, Size>()
   for at, slot in to { places[slot.trial.item] = at }
 
@@ -77,12 +74,10 @@ fn hand_over(study: Study, edit from: List<Slot>, edit to: List<Slot>, condition
 
   // The items that both sheets have don't explain the difference, so the others do.
   leaving = unshared else panic("the first sheet has more in this condition")
-  if to.size < study.length { return to.push(from.remove(leaving)) }
-
   items = Set.of(from.map(slot => slot.trial.item))
   returning = to.find_where(
     slot => slot.trial.condition != condition and not items.has(slot.trial.item)
-  ) else panic("a full sheet has as many items of its own as the other has")
+  ) else panic("the second sheet has more in other conditions")
   swap(edit from[leaving], edit to[returning])
 }
 

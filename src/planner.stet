@@ -121,7 +121,8 @@ pub spec fn only_adds_ordinary(book: Book, later: Book) -> Bool {
 }
 
 // The same, for the sessions that come after the make-up sheets.
-fn plan_ordinary(edit book: Book, count: Size) {
+fn plan_ordinary(edit book: Book, count: Int) {
+  proved require count >= 0
   claim only_adds_ordinary(old book, book) and book.done_counts() == (old book).done_counts()
   claim if ordinary_order(book) returns ready { ready.size >= count }
   claim if ordinary_order(old book) returns ready and ready.size >= count {

@@ -7,7 +7,14 @@ pub data Mistake { line: Int? = none, message: Text }
 
 const heading_marks = ascii_set("[]:")
 
-type Section = conditions | pictures | sounds
+table Section      | heading: Str {
+  conditions       | "conditions"
+  pictures         | "pictures"
+  sounds           | "sounds"
+  warm_up_pictures | "warm-up pictures"
+  warm_up_sounds   | "warm-up sounds"
+}
+
 type Setting = title | length | streak | seed
 
 // What has been read so far. The last two maps give the line that each name is on.
@@ -19,13 +26,14 @@ type Draft {
   streak: Positive? = none,
   seed: Int = 1,
   items: List<Item> = [],
+  warm_ups: List<Item> = [],
   conditions: List<Text> = [],
   item_lines: Map<Text, Int> = Map(),
   condition_lines: Map<Text, Int> = Map(),
 }
-  claim @items.all_distinct(item => key_of(item.name))
+  claim (@items + @warm_ups).all_distinct(item => key_of(item.name))
   claim @conditions.all_distinct(name => key_of(name))
-  claim every item in @items { @item_lines.has(unicode.name_key(item.name)) }
+  claim every item in @items + @warm_ups { @item_lines.has(unicode.name_key(item.name)) }
   claim every name in @conditions { @condition_lines.has(unicode.name_key(name)) }
 
 pub fn parse(text: Str) -> Study {
@@ -44,9 +52,8 @@ fn Draft.read_line(edit self, text: Str, line: Int) {
   seen = as_seen(text)
   if seen.is_empty() or seen.starts_with("#") { return }
   if is_meant_as_heading(seen) {
-    @section = Section.all.first_where(
-      section => seen.replace(" ", "").lower_ascii() == "[{section.name}]"
-    ) else fail Mistake { line, message: "expected [conditions], [pictures] or [sounds]" }
+    @section = Section.all.first_where(section => packed(seen) == packed("[{section.heading}]"))
+      else fail Mistake { line, message: expected_headings(seen) }
     return
   }
 
@@ -67,6 +74,13 @@ fn Draft.read_line(edit self, text: Str, line: Int) {
       note_name(edit @item_lines, text, line)
       @items.push(Item { name: text, kind: if section is :pictures { :picture } else { :sound } })
     }
+    :warm_up_pictures | :warm_up_sounds => {
+      note_name(edit @item_lines, text, line)
+      @warm_ups.push(Item {
+        name: text,
+        kind: if section is :warm_up_pictures { :picture } else { :sound },
+      })
+    }
   }
 }
 
@@ -76,19 +90,30 @@ fn as_seen(text: Str) -> Text {
   unicode.words(visible).join(" ")
 }
 
+fn packed(text: Str) -> Text { text.replace(" ", "").lower_ascii() }
+
+// A slip for a heading may also have "warm up" or "warmup".
+fn loosely(text: Str) -> Text { packed(text).replace("warm-up", "warmup") }
+
 // This includes slips such as "sound:" and "[sounds] # new", which would otherwise be dealt to
 // volunteers as items. But "sound: on" could well be a condition.
 fn is_meant_as_heading(text: Str) -> Bool {
-  packed = text.replace(" ", "").lower_ascii()
-  bare = packed.trim_chars(heading_marks)
-  (packed.starts_with("[") and packed.ends_with("]")) or Section.all.any(section => {
-    plural = section.name
+  loose = loosely(text)
+  bare = loose.trim_chars(heading_marks)
+  (loose.starts_with("[") and loose.ends_with("]")) or Section.all.any(section => {
+    plural = loosely(section.heading)
     singular = plural.trim_suffix("s")
-    (bare != packed and (bare == plural or bare == singular))
+    (bare != loose and (bare == plural or bare == singular))
       or ["[{plural}]", "[{singular}]", "{plural}]", "{plural}:"].any(
-        start => packed.starts_with(start)
+        start => loose.starts_with(start)
       )
   })
+}
+
+fn expected_headings(slip: Str) -> Text {
+  usual = "expected [conditions], [pictures] or [sounds]"
+  if not loosely(slip).contains("warmup") { return usual }
+  "{usual}, or else [warm-up pictures] or [warm-up sounds]"
 }
 
 // Splits a line such as "length: 12".
@@ -164,5 +189,19 @@ fn Draft.finish(self) -> Study {
     fail Mistake { message: "with only one condition, streak has to be at least the length" }
   }
 
-  Study { title: @title, items: @items, conditions: @conditions, length, streak, seed: @seed }
+  if @conditions.size == 1 and streak - length < @warm_ups.size {
+    fail Mistake {
+      message: "with only one condition, streak has to be at least the length plus the warm-ups",
+    }
+  }
+
+  Study {
+    title: @title,
+    items: @items,
+    conditions: @conditions,
+    length,
+    streak,
+    seed: @seed,
+    warm_ups: @warm_ups,
+  }
 }

@@ -96,7 +96,7 @@ test "a heading with a note after it isn't taken for an item" {
 }
 
 test "a heading is read or refused, however it's written and whatever follows it" (note: Text) {
-  name = each(Section.all).name
+  name = each(Section.all).heading
   singular = name.trim_suffix("s")
   rest = note.replace("\n", " ")
   line = each(
@@ -131,6 +131,46 @@ test "a design that's unfinished or can't be met is refused" {
     == "0: a session of 3 trials needs as many different items, but [pictures] and [sounds] list 2"
   expect mistake_in(small.replace("rain\n", ""))
     == "0: with only one condition, streak has to be at least the length"
+}
+
+test "warm-ups are kept apart from the items, in the order that they come" {
+  lists = "[ Warm-up Sounds ]\ndog\n[warm-up pictures]\npaddle\n# note\n[warm-up sounds]\nbell\n"
+  design = each(small + lists, small.replace("[pictures]", lists + "[pictures]"))
+  expect parse(design) == Study {
+    ..parse(small),
+    warm_ups: [
+      Item { name: "dog", kind: :sound },
+      Item { name: "paddle", kind: :picture },
+      Item { name: "bell", kind: :sound },
+    ],
+  }
+}
+
+test "a warm-up can't be an item or another warm-up, whichever comes first" {
+  headings = ["[pictures]", "[warm-up pictures]", "[warm-up sounds]"]
+  name = each("mãe", "MA\u{303}E", "m\u{200b}ãe")
+  expect mistake_in(small + "{each(headings)}\nmãe\n{each(headings)}\n{name}")
+    == "13: {name} is already listed on line 11"
+}
+
+test "a slip for a warm-up heading isn't taken for an item, but a name like one is" {
+  slip = each("[warm-up]", "[warmup sounds]", "Warm up sounds:", "[warm-up picture] # new")
+  expect mistake_in(small + slip)
+    == "10: expected [conditions], [pictures] or [sounds], "
+      + "or else [warm-up pictures] or [warm-up sounds]"
+  expect parse(small + "warm-up sounds\nwarm-up: dog\nwarm-up picture 1").items.size == 5
+}
+
+test "warm-ups don't make up the length" {
+  expect mistake_in(small.replace("length: 2", "length: 3") + "[warm-up sounds]\ndog")
+    == "0: a session of 3 trials needs as many different items, but [pictures] and [sounds] list 2"
+}
+
+test "with only one condition, the streak has to cover the warm-ups too" {
+  design = small.replace("rain\n", "") + "[warm-up sounds]\ndog\nbell"
+  expect mistake_in(design.replace("streak: 1", "streak: {each(2, 3)}"))
+    == "0: with only one condition, streak has to be at least the length plus the warm-ups"
+  expect parse(design.replace("streak: 1", "streak: {each(4, Int.max_value())}")).warm_ups.size == 2
 }
 
 test "a damaged design is read or refused, without a panic" (position: u16, new_byte: u8?) {

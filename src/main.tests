@@ -459,6 +459,35 @@ test "a spoiled make-up sheet is dealt afresh, and one that isn't needed is left
   })
 }
 
+fn river_design(warm_ups: Str, streak: Int = 3) -> Text {
+  "title: River animals\nlength: 4\nstreak: {streak}\n[conditions]\nquiet\nrain\n{warm_ups}"
+    + "[pictures]\ncaiman.jpg\notter.jpg\n[sounds]\nfrog.wav\nheron.wav\n"
+}
+
+const three_warm_ups = "[warm-up sounds]\ndog.wav\n[warm-up pictures]\npaddle.jpg\ncanoe.jpg\n"
+
+test "check and start give the warm-ups a line, and leave them out of the rest" with scenarios {
+  with_tool(() => {
+    write_file("one.txt", river_design("") + "[warm-up pictures]\ncanoe.jpg\n")
+    expect output_of("check one.txt") == """
+      River animals: 2 pictures and 2 sounds in 2 conditions.
+      A session has 4 trials, and the longest streak is 3.
+      It begins with 1 warm-up trial as well.
+      A block is 2 sheets, and has every item in every condition 1 time.
+
+      """
+    write_file("three.txt", river_design(three_warm_ups))
+    expect output_of("start b three.txt") == """
+      River animals: 2 pictures and 2 sounds in 2 conditions.
+      A session has 4 trials, and the longest streak is 3.
+      It begins with 3 warm-up trials as well.
+      A block is 2 sheets, and has every item in every condition 1 time.
+      Run `sessions plan` before the next session.
+
+      """
+  })
+}
+
 test "a change is saved whole or not at all, whatever fails" with scenarios {
   command = each("plan b 7", "done b 1-2")
   with_book(() => check_all_or_nothing(command, reads: ["print b"]))

@@ -21,11 +21,16 @@ pub fn summary(study: Study) -> Text {
   tips = shape.better_lengths().map(
     other => "With length: {other.length}, a block would be only {counted(other.block_size(), "sheet")}."
   )
-  lines([
+  var texts: List<Text> = [
     "{study.title}: {items} in {counted(shape.conditions, "condition")}.",
     "A session has {counted(study.length, "trial")}, and the longest streak is {study.streak}.",
-    "A block is {block}, and has every item in every condition {times}.",
-  ]) + lines(tips)
+  ]
+  if not study.warm_ups.is_empty() {
+    texts.push("It begins with {counted(study.warm_ups.size, "warm-up trial")} as well.")
+  }
+
+  texts.push("A block is {block}, and has every item in every condition {times}.")
+  lines(texts + tips)
 }
 
 // Says which sheets were added, given how many there were before.

@@ -16,4 +16,9 @@ pub fn sample(items: Int, conditions: Int, length: Int, streak: Int = 2, seed: I
   }
 }
 
+pub fn with_warm_ups(study: Study, count: Int) -> Study {
+  warm_ups = List.filled_by(count, at => Item { name: "warm-up {at}", kind: :picture })
+  Study { ..study, warm_ups }
+}
+
 pub fn spread(counts: [Int]) -> Int { (counts.max() else 0) - (counts.min() else 0) }

@@ -1,6 +1,6 @@
 import ./book { Spot }
 import ./dealer { Dealer }
-import ./samples { sample }
+import ./samples { sample, with_warm_ups }
 
 fn small_book() -> Book {
   var book = Book.new(sample(4, 2, 3)), dealer = Dealer.new(book.study)
@@ -49,4 +49,19 @@ test "a book is refused if a name was edited to match another, however it's type
 test "a name may be corrected by hand, and an item may share a condition's name" {
   name = each("item 9", "condition 0")
   expect decode(encode(small_book()).replace("item 3", name)).study.items[3].name == name
+}
+
+test "a book keeps its warm-ups, and is refused if one was edited to match another name" {
+  study = with_warm_ups(sample(4, 2, 3), 2)
+  saved = encode(Book.restore(study, []))
+  expect decode(saved).study == study
+  expect decode(saved.replace("warm-up 1", each("Warm-up 0", "item 2"))) fails Unreadable {
+    reason: "two items or two conditions have the same name",
+  }
+}
+
+test "a book with one condition is refused if its streak was edited not to cover the warm-ups" {
+  saved = encode(Book.restore(with_warm_ups(sample(4, 1, 3, streak: 5), 2), []))
+  expect decode(saved).study.streak == 5
+  expect decode(saved.replace(`"streak":5`, `"streak":4`)) fails Unreadable { .. }
 }

@@ -400,7 +400,7 @@ fn is_reordering(a: [Trial], b: [Trial]) -> Bool {
   a.sorted_by(trial => trial.item) == b.sorted_by(trial => trial.item)
 }
 
-fn keeps_streak(trials: [Trial], streak: Positive) -> Bool {
+pub fn keeps_streak(trials: [Trial], streak: Positive) -> Bool {
   claim result == has_no_long_run(trials, streak)
 
   var run_start = 0

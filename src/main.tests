@@ -488,6 +488,51 @@ test "check and start give the warm-ups a line, and leave them out of the rest" 
   })
 }
 
+// Starts the book b, with three warm-ups and two sheets waiting.
+fn with_warm_up_book(streak: Int, scene: fn()) {
+  with_tool(() => {
+    write_file("river.txt", river_design(three_warm_ups, streak))
+    _ = output_of("start b river.txt")
+    expect output_of("plan b 2") == "New: 1-2.\nRun next, in this order: 1-2.\n"
+    scene()
+  })
+}
+
+test "a page begins with the warm-ups" with scenarios {
+  with_warm_up_book(3, () => {
+    expect output_of("print b 2") == """
+      River animals
+      Sheet 2
+      For one volunteer who hasn't taken part before. Go from top to bottom.
+
+      Volunteer: ______________  Date: ____________  [ ] done  [ ] spoiled
+
+       #  Kind     Item        Condition  Response
+      W1  sound    dog.wav     quiet      ____________________
+      W2  picture  paddle.jpg  rain       ____________________
+      W3  picture  canoe.jpg   quiet      ____________________
+       1  sound    heron.wav   rain       ____________________
+       2  picture  otter.jpg   quiet      ____________________
+       3  sound    frog.wav    quiet      ____________________
+       4  picture  caiman.jpg  rain       ____________________
+
+      """
+  })
+}
+
+test "a page keeps the streak from its warm-ups on into trial 1" with scenarios {
+  with_warm_up_book(1, () => {
+    pages = [1, 2].map(
+      number => output_of("print b {number}")
+        .lines()[7..]
+        .map(row => row.words().list()[3])
+        .join(" ")
+    )
+    expect pages.sorted()
+      == ["quiet rain quiet rain quiet rain quiet", "rain quiet rain quiet rain quiet rain"]
+  })
+}
+
 test "a change is saved whole or not at all, whatever fails" with scenarios {
   command = each("plan b 7", "done b 1-2")
   with_book(() => check_all_or_nothing(command, reads: ["print b"]))

@@ -1,7 +1,8 @@
 // Lays out sheets to print and take to the field.
 import unicode
 import ./book { Book }
-import ./study { Positive }
+import ./study { Item, Positive }
+import ./warm_up
 
 // A form feed starts each sheet on a new page.
 pub fn sheets(book: Book, numbers: [Positive]) -> Text {
@@ -24,10 +25,13 @@ fn page(book: Book, number: Positive) -> Text {
   }
 
   var rows: List<List<Text>> = [["#", "Kind", "Item", "Condition", "Response"]]
+  study = book.study
+  for at, trial in warm_up.trials(book, number) {
+    rows.push(row("W{at + 1}", study.warm_ups[trial.item], study.conditions[trial.condition]))
+  }
+
   for at, trial in sheet.trials {
-    item = book.study.items[trial.item]
-    condition = book.study.conditions[trial.condition]
-    rows.push(["{at + 1}", item.kind.name, item.name, condition, "____________________"])
+    rows.push(row("{at + 1}", study.items[trial.item], study.conditions[trial.condition]))
   }
 
   """
@@ -39,4 +43,8 @@ fn page(book: Book, number: Positive) -> Text {
 
     {unicode.format_table(rows, [:right])}
     """
+}
+
+fn row(label: Str, item: Item, condition: Str) -> List<Text> {
+  [label, item.kind.name, item.name, condition, "____________________"]
 }

@@ -4,6 +4,7 @@ import ./balance
 import ./book { Book, Sheet, Spot }
 import ./ledger
 import ./study { Positive }
+import ./warm_up
 
 pub fn trials_as_csv(book: Book) -> Text {
   counted = ledger.counted(book)
@@ -22,6 +23,24 @@ pub fn trials_as_csv(book: Book) -> Text {
   for index, sheet in book.sheets {
     copy_of = if sheet.copy_of is some(original) { "{original}" } else { "" }
     form = if sheet.form is some(form) { "{form + 1}" } else { "" }
+    for at, trial in warm_up.trials(book, index + 1) {
+      item = book.study.warm_ups[trial.item]
+      writer.write_row([
+        "{index + 1}",
+        sheet.outcome.name,
+        "",
+        form,
+        copy_of,
+        "W{at + 1}",
+        item.kind.name,
+        item.name,
+        book.study.conditions[trial.condition],
+        if sheet.outcome is :done { "spare" } else { "" },
+        "",
+        "",
+      ])
+    }
+
     for at, trial in sheet.trials {
       item = book.study.items[trial.item]
       spot = Spot { sheet: index + 1, trial: at + 1 }

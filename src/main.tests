@@ -533,6 +533,49 @@ test "a page keeps the streak from its warm-ups on into trial 1" with scenarios 
   })
 }
 
+test "warm-ups are exported as spare, can't be lost, and play no part in status" with scenarios {
+  with_warm_up_book(3, () => {
+    expect output_of("done b 1-2")
+      == "Now done: 1-2.\nRun `sessions plan` before the next session.\n"
+    expect run_command("{each("lost", "kept")} b 1 W1")
+      == refused("expected a trial's number or a range such as 3-6, not \"W1\"")
+    expect output_of("export b") == """
+      sheet,outcome,block,form,copy_of,trial,kind,item,condition,use,for_sheet,for_trial
+      1,done,,1,,W1,sound,dog.wav,quiet,spare,,
+      1,done,,1,,W2,picture,paddle.jpg,rain,spare,,
+      1,done,,1,,W3,picture,canoe.jpg,quiet,spare,,
+      1,done,1,1,,1,picture,caiman.jpg,quiet,counts,,
+      1,done,1,1,,2,picture,otter.jpg,rain,counts,,
+      1,done,1,1,,3,sound,frog.wav,rain,counts,,
+      1,done,1,1,,4,sound,heron.wav,quiet,counts,,
+      2,done,,2,,W1,sound,dog.wav,quiet,spare,,
+      2,done,,2,,W2,picture,paddle.jpg,rain,spare,,
+      2,done,,2,,W3,picture,canoe.jpg,quiet,spare,,
+      2,done,1,2,,1,sound,heron.wav,rain,counts,,
+      2,done,1,2,,2,picture,otter.jpg,quiet,counts,,
+      2,done,1,2,,3,sound,frog.wav,quiet,counts,,
+      2,done,1,2,,4,picture,caiman.jpg,rain,counts,,
+
+      """
+    expect output_of("status b") == """
+      River animals
+      Done: 1-2.
+
+      1 complete block of 2 sheets. Items and conditions are in exact balance.
+      In the sessions that are done        least  most
+        an item in a condition                 1     1
+        an item                                2     2
+        a condition                            4     4
+        a condition in a position              1     1
+        a condition after a different one      2     2
+        an item's mean position              2.0   3.0
+
+      Run `sessions plan` before the next session.
+
+      """
+  })
+}
+
 test "a change is saved whole or not at all, whatever fails" with scenarios {
   command = each("plan b 7", "done b 1-2")
   with_book(() => check_all_or_nothing(command, reads: ["print b"]))

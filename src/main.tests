@@ -6,6 +6,7 @@ import random
 import ./export_model { Page, Place, block_for, order_for, pages_in, pair_counts }
 import ./makeup_model { Model }
 import ./samples { spread }
+import ./warm_up_model { WarmUps }
 
 const forest: [u8] = embed "../examples/forest.txt"
 const four_sheets: [u8] = embed "golden/four-sheets.json"  // saved by the first version
@@ -841,5 +842,61 @@ test "whatever is lost, kept, made up or unmarked, the program agrees with a pla
     expect model.owed().is_empty() and output_of("status b").contains("are in exact balance")
     expect_status_as_modeled(model)
     for page in model.pages { expect_printed_as_exported(page) }
+  })
+}
+
+// A command for the book BOOK, which may well be refused.
+fn any_command(sheets: Int, edit rng: random.Rng) -> Text {
+  number = 1 + rng.below(sheets)
+  match rng.below(10) {
+    0 => "plan BOOK {1 + rng.below(4)}"
+    1 | 2 => "done BOOK {number}"
+    3 => "spoiled BOOK {number}"
+    4 => "unmark BOOK {number}"
+    5 | 6 => "lost BOOK {number} {1 + rng.below(4)}"
+    7 => "kept BOOK {number} {1 + rng.below(4)}"
+    8 => "makeup BOOK"
+    else => "status BOOK"
+  }
+}
+
+test "whatever the commands, warm-ups add their own rows and change nothing else" with scenarios {
+  set_time_limit(120s)
+  (streak, names) = each((1, ["quiet", "rain"]), (2, ["quiet", "rain"]), (1, ["a", "b", "c"]))
+  model = WarmUps {
+    names: ["sound,dog.wav", "picture,paddle.jpg", "picture,canoe.jpg"],
+    conditions: names.map(name => "{name}"),
+    streak,
+  }
+
+  seed = each(1..=4)
+  with_tool(() => {
+    for (name, warm_ups) in [("plain", ""), ("warm", three_warm_ups)] {
+      design = river_design(warm_ups, streak).replace("quiet\nrain", model.conditions.join("\n"))
+      write_file("{name}.txt", "seed: {seed}\n{design}")
+      _ = output_of("start {name} {name}.txt")
+    }
+
+    // These make sure of a copy and a make-up sheet.
+    opening: List<Text> = [
+      "plan BOOK 4", "done BOOK 1", "spoiled BOOK 2", "lost BOOK 1 1-2", "plan BOOK", "makeup BOOK",
+    ]
+    var rng = random.new(seed), sheets = 0
+    for step in 0..50 {
+      command = if step < opening.size { opening[step] } else { any_command(sheets, edit rng) }
+      expect run_command(command.replace("BOOK", "warm"))
+        == run_command(command.replace("BOOK", "plain"))
+      plain = output_of("export plain")
+      expect output_of("export warm") == model.added_to(plain)
+      sheets = pages_in(plain).size
+    }
+
+    exported = output_of("export warm").lines().map(row => row.split(',').list())
+    for number in 1..=sheets {
+      expect output_of("print warm {number}")
+          .lines()[7..]
+          .map(row => row.words().list()[..4].join(" "))
+        == exported.filter(row => row[0] == "{number}").map(row => row[5..9].join(" "))
+    }
   })
 }

@@ -68,3 +68,31 @@ awk -F, '
     if (makeups > most && (makeups - 1) * 410 >= lost) fail("fewer make-up sheets would do")
   }
 ' trials.csv
+
+# The same design with 50 warm-ups has the same numbered trials, and whole sessions keep the rules.
+{
+  cat design.txt
+  echo '[warm-up sounds]'
+  seq -f 'warm-up %g' 50
+} > warm.txt
+
+"$PROGRAM" start warm.json warm.txt | grep -qF 'It begins with 50 warm-up trials as well.'
+"$PROGRAM" plan warm.json > /dev/null
+[ "$("$PROGRAM" print warm.json | grep -c '^ *W[0-9]')" = 30000 ]
+"$PROGRAM" export warm.json > warm.csv
+awk -F, 'NR > 1 && $1 <= 600 { print $1, $6, $8, $9 }' trials.csv > before.txt
+awk -F, 'NR > 1 && $6 !~ /^W/ { print $1, $6, $8, $9 }' warm.csv > after.txt
+cmp before.txt after.txt
+
+awk -F, '
+  function fail(why) { print why; failed = 1; exit 1 }
+  NR == 1 { next }
+  seen[$1 "," $8]++ { fail("sheet " $1 " repeats " $8) }
+  { run = ($1 == sheet && $9 == condition) ? run + 1 : 1; sheet = $1; condition = $9 }
+  run > 2 { fail("sheet " $1 " breaks the streak") }
+  $6 == "W1" && $9 != "condition 1" { moved++ }
+  END {
+    if (failed) exit 1
+    if (!moved) fail("no sheet came near the streak, so this shows too little")
+  }
+' warm.csv

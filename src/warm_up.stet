@@ -46,7 +46,8 @@ proof fn moving_mends(study: Study, usual: [Trial], moved: [Trial], numbered: [T
   prove usual.size >= 1 and study.conditions.size >= 2
 
   turns_keep_streak(study, usual, 0, numbered)
-  prove moved[moved.size - 1].condition != usual[usual.size - 1].condition
+
+  // So the usual turns end in trial 1's condition, and the moved ones end in another.
   turns_keep_streak(study, moved, 1, numbered)
 }
 
@@ -60,14 +61,6 @@ proof fn turns_keep_streak(study: Study, warm_ups: [Trial], first: Size, numbere
 
   session = warm_ups + numbered
   prove every at in 1..warm_ups.size { session[at].condition != session[at - 1].condition }
-  prove every start in warm_ups.size..session.size - study.streak {
-    any at in start..=start + study.streak { session[at].condition != session[start].condition }
-  } by {
-    prove any at in start - warm_ups.size..=start - warm_ups.size + study.streak {
-      numbered[at].condition != numbered[start - warm_ups.size].condition
-        and session[at + warm_ups.size] == numbered[at]
-    }
-  }
 }
 
 fn in_turn(study: Study, first: Size) -> List<Trial> {

@@ -6,6 +6,9 @@
   some sheets, that makes a run longer than the streak, against rule 2. For now, on just those sheets,
   the warm-ups take their turns from the second condition. With only one condition nothing can break
   the run, so the design is refused unless its streak covers the warm-ups too.
+- **Is a line such as `warm-up sounds:` a slip for the new heading, or still an item's name?** It used to
+  be read as a name, which rule 10 would keep. For now it's refused, like a slip for any other heading,
+  since otherwise the warm-ups below it would be dealt as items, and count.
 
 ## Rules that must always hold
 1. No volunteer meets the same item twice, on any sheet, counting its warm-ups.

@@ -76,6 +76,25 @@ the fewest sheets that can have every item in every condition equally often. Its
 on the length, so `check` suggests nearby lengths that need fewer volunteers. A block is *complete* once
 all of its sheets are done and none of their trials is owed.
 
+## Warm-up trials
+
+To begin every sheet with a few throwaway trials, add either or both of these lists to the design:
+
+    [warm-up sounds]
+    dog.wav
+
+    [warm-up pictures]
+    paddle.jpg
+    canoe.jpg
+
+Each name is one trial, in that order, numbered W1, W2 and so on. They're extra to `length`, and the
+numbered trials are just those that the design gives without them. They never count, can't be marked as
+lost, and are `spare` in the export once the sheet is done. A warm-up can't also be one of the items.
+
+Warm-ups take the conditions in turn, from the first. But the volunteer goes straight on into trial 1,
+so **on a sheet where that would break the streak, they begin from the second condition.** With only one
+condition, `streak` has to be at least `length` plus the warm-ups.
+
 ## What you can rely on
 
 **Proved, for every design:**
@@ -103,6 +122,10 @@ all of its sheets are done and none of their trials is owed.
 - **No item twice.** No form has an item twice, and no two of a book's items or conditions have the
   same name, whether it was just started or was read from a file. Starting a book neither loses nor
   repeats any item that was read from the design.
+- **Warm-ups.** Each sheet has one for each of the book's warm-ups, in order. None has the name of
+  another or of a numbered trial, and no condition runs longer than the streak from W1 to the last trial.
+  They take the conditions in turn from the first whenever that keeps the streak, and otherwise from the
+  second. In the rest of this section, a sheet's trials are its numbered ones.
 - **Saving.** No command saves a book that has lost or rewritten any of the sheets that it read. The
   text that's made for any book reads back with the same study, sheets and marks.
 
@@ -139,6 +162,8 @@ dealing always passes these checks is only tested.
   an item's counts differ by at most 6 after 60 sheets. If the sheets in a book lean, new ones make up
   for it, which in short sessions can take twice as many again. This is also counted on the completed
   sheets of books in which one sheet in four was spoiled and replanned.
+- Warm-ups never count, and change no numbered trial. They're stored on no sheet, and books with and
+  without them are given the same random commands and compared.
 - Reading the design, which also refuses a name that's the same as another but for its spacing or an
   invisible character.
 - Reading the command line, including sheet and trial numbers, and all that's printed or exported,

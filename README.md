@@ -97,49 +97,54 @@ condition, `streak` has to be at least `length` plus the warm-ups.
 
 ## What you can rely on
 
+In this section, a sheet's trials are its numbered ones, unless warm-ups are named.
+
 **Proved, for every design:**
 - **Blocks.** Within each complete block, the trials that count have every item in every condition
-  exactly equally often, and no fewer sheets could do that. Every complete block is found, and no sheet
-  is in two.
+  exactly equally often, and no fewer sheets could do that. The done sheets are grouped into as many
+  blocks as they can fill, and no sheet is in two. They're grouped without regard to lost trials, so
+  while some are owed, another grouping might have more complete blocks.
 - **Lost trials.** Each trial of a done ordinary sheet is either owed, or has exactly one trial that
   counts for it, with its item and condition. No trial counts for two, and no lost one counts.
-- **Stopping early.** If each sheet that you complete was the next in the run order, then at any point
-  the counts of each item in each condition differ by at most one, on the ordinary sheets taken whole.
-  While nothing is owed, the trials that count give the same numbers. That holds however you plan, and
-  whatever is spoiled, lost or made up. It doesn't cover a sheet that's run out of turn, or taking back
-  a mark of done.
+- **Stopping early.** If you always run the next sheet in the run order, you can stop at any point. The
+  counts of each item in each condition then differ by at most one, on the done ordinary sheets with
+  their lost trials included. While nothing is owed, that's also true of the trials that count. The
+  run order changes when a sheet is spoiled, so **mark it and run its replacement before you go on.**
+  The rule doesn't cover running a sheet out of turn, or unmarking one that's done.
 - **Repair.** The run order begins with the waiting make-up sheets that stand in for something owed.
-  Then it always takes the form that has been done least, and goes as far as the book's sheets allow.
-  After any mix of spoiled, skipped and corrected sheets, completing all that a `plan` with no count
-  says to run ends in exact balance, if every owed trial had a stand-in waiting. The number of sessions
-  that `status` says are still needed is zero only if nothing is owed and the balance is exact.
+  Then it always takes the form that has been done least, until it needs a new sheet or a copy of a
+  spoiled one. Whatever was spoiled, skipped, lost or corrected, you end in exact balance if you run
+  `makeup`, then `plan` with no count, and complete all that it lists with nothing more lost.
+  `status` says that no more sessions are needed only if nothing is owed and the balance is exact.
 - **Planning.** After `plan COUNT`, the run order has at least COUNT sheets, and if it had them
   already, nothing is added. `plan` adds only ordinary sheets, and `makeup` only make-up sheets. Neither
   changes or removes a sheet or its marks, and a copy has the very trials of its original.
 - **Marking.** The sheets or trials that you name get the mark, and nothing else changes, except that
   unmarking a sheet clears its lost marks. A refused command marks nothing, only a done sheet has lost
   trials, and a sheet never goes between done and spoiled without being unmarked.
-- **No item twice.** No form has an item twice, and no two of a book's items or conditions have the
-  same name, whether it was just started or was read from a file. Starting a book neither loses nor
-  repeats any item that was read from the design.
-- **Warm-ups.** Each sheet has one for each of the book's warm-ups, in order. None has the name of
-  another or of a numbered trial, and no condition runs longer than the streak from W1 to the last trial.
-  They take the conditions in turn from the first whenever that keeps the streak, and otherwise from the
-  second. In the rest of this section, a sheet's trials are its numbered ones.
-- **Saving.** No command saves a book that has lost or rewritten any of the sheets that it read. The
-  text that's made for any book reads back with the same study, sheets and marks.
+- **No item twice.** No form has an item twice. No two of a book's items have the same name, and nor do
+  two of its conditions. Starting a book neither loses nor repeats any item that was read from the design.
+- **Warm-ups.** Each sheet has one trial for each of the book's warm-ups, in order. None has the name of
+  another or of a numbered trial, and they never make a condition run longer than the streak, even on
+  into trial 1. They take the conditions in turn from the first whenever that keeps the streak, and
+  otherwise from the second.
+- **Saving.** No command saves a book that has lost a sheet, or changed a sheet's trials or the study.
+  The text that's made for any book reads back with the same study, sheets and marks.
 
-The proofs are about the book in memory and its saved text. They cover the calls that finish, so they
-don't rule out a crash, and they trust Stet's libraries, as for which spellings are the same name.
-[src/promises.stet](src/promises.stet) has those that span several commands, and
-`stet prove --list-claims` lists them all.
+The proofs are about the book in memory and its saved text. It's only tested that each command passes
+your words to the right proved code, saves the marks that result and prints the right answer. The proofs
+rely on the checks below, and don't rule out a crash. They also trust Stet's libraries, as for which
+spellings are the same name. [src/promises.stet](src/promises.stet) has those that span several
+commands, and `stet prove --list-claims` lists them all.
 
-**Checked whenever a sheet is dealt or read from the book,** by a check that's proved to accept just
-the right sheets: an ordinary sheet has just the trials of its form. A make-up sheet is of full length,
-and each stand-in has the item and condition of its original, on an ordinary sheet. Neither has an item
-twice, or a condition that runs longer than the streak. `makeup` also checks that it leaves no owed
-trial without a stand-in waiting. A failed check would stop `plan` or `makeup` with nothing saved. That
-dealing always passes these checks is only tested.
+**Checked whenever a sheet is dealt or read from the book:**
+- No sheet has an item twice, or a condition that runs longer than the streak.
+- An ordinary sheet has just the trials of its form.
+- A make-up sheet is of full length, and each stand-in has the item and condition of its original.
+
+That check is proved to accept just the right sheets. `makeup` also checks that it leaves no owed trial
+without a stand-in waiting. A failed check would stop `plan` or `makeup` with nothing saved. That dealing
+always passes these checks is only tested.
 
 **Only tested:**
 - `makeup` deals just one stand-in for each trial that needs one, in mixed order among the fillers. It
@@ -167,8 +172,8 @@ dealing always passes these checks is only tested.
 - Reading the design, which also refuses a name that's the same as another but for its spacing or an
   invisible character.
 - Reading the command line, including sheet and trial numbers, and all that's printed or exported,
-  including the table in `status`. The pages, the run order, the sessions still needed and the export's
-  blocks and uses are compared with a plain model.
+  including the table in `status`, and that a block is shown as complete once it is. The pages, the run
+  order, the sessions still needed and the export's blocks and uses are compared with a plain model.
 - Writing the file. A change to the book is saved whole or not at all, even in a power cut or with two
   commands at once.
 

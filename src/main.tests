@@ -10,7 +10,8 @@ import ./warm_up_model { WarmUps }
 
 const forest: [u8] = embed "../examples/forest.txt"
 const four_sheets: [u8] = embed "golden/four-sheets.json"  // saved by the first version
-const river: [u8] = embed "golden/river.json"              // saved before trials could be lost
+const river: [u8] = embed "golden/river.json"  // saved before trials could be lost
+const made_up: [u8] = embed "golden/made-up.json"  // sheet 3 is a make-up, and each has lost trials
 
 fn with_tool(scene: fn()) {
   scenarios.run(main, autostart: false, files: [("forest.txt", forest.utf8_lossy())], scene)
@@ -256,6 +257,26 @@ test "single trials are marked as lost, and kept again" with scenarios {
     // Repeating a sheet's mark keeps its lost trials, and taking it back clears them.
     for command in ["done b 2", "unmark b 1", "done b 1"] { _ = output_of(command) }
     expect output_of("status b").contains("Waiting: 3-6.\nLost on sheet 2: 2, 7-8.\n\n")
+  })
+}
+
+test "unmark names the lost marks that it clears, lowest sheet first" with scenarios {
+  with_tool(() => {
+    write_file("b", made_up)
+    expect output_of("unmark b 2 1") == """
+      Now waiting: 2, 1.
+      No longer lost on sheet 1: 1, 3.
+      No longer lost on sheet 2: 1-2.
+      Run next, in this order: 1-2.
+
+      """
+    expect output_of("unmark b 1 3") == """
+      Now waiting: 3.
+      Already waiting: 1.
+      No longer lost on sheet 3: 2.
+      Run next, in this order: 1-2.
+
+      """
   })
 }
 

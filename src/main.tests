@@ -921,3 +921,53 @@ test "whatever the commands, warm-ups add their own rows and change nothing else
     }
   })
 }
+
+// Any command on the book b, with any few of its sheets or trials. It may well be refused.
+type Verb = unmark | done | spoiled | lost | kept | plan | makeup | print | status | export
+type Number = Int where 1 <= it <= 4
+data Typed { verb: Verb, numbers: List<Number> } where numbers.size <= 3
+type History = List<Typed> where it.size <= 10
+
+fn Typed.run(self) -> CommandResult {
+  operands = match @verb {
+    :makeup | :status | :export => 0
+    :plan => 1
+    else => @numbers.size
+  }
+
+  run_command("{@verb.name} b" + @numbers.first_items(operands).map(number => " {number}").join(""))
+}
+
+fn lost_marks() -> List<Place> {
+  model = Model { pages: pages_in(output_of("export b")), forms: 2 }
+  model.places().filter(place => model.pages[place.0 - 1].uses[place.1 - 1] == "lost")
+}
+
+// The trials that a command's output says aren't lost any more.
+fn named_as_cleared(output: Str) -> List<Place> {
+  var places = List<Place>()
+  for line in output.lines() {
+    rest = line.strip_prefix("No longer lost on sheet ")
+      else line.strip_prefix("Now kept on sheet ")
+      else continue
+    (sheet, trials) = rest.trim_suffix(".").cut(':')
+    for trial in numbers.parse(["{trials else ""}"], 4) {
+      places.push((sheet.to_int() else 0, trial))
+    }
+  }
+
+  places
+}
+
+test "every command names just the lost marks that it removes" (history: History) with scenarios {
+  set_time_limit(120s)
+  with_tool(() => {
+    write_file("b", made_up)
+    for command in history {
+      before = lost_marks()
+      named = named_as_cleared(command.run().stdout)
+      after = lost_marks()
+      expect named.sorted() == before.filter(place => not after.has(place))
+    }
+  })
+}

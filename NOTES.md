@@ -24,7 +24,9 @@
    condition. Each item follows each condition about equally often, or as nearly as the design allows.
 8. No lost trial is forgotten or counted twice. `status` never reports exact balance while one is owed.
 9. A warm-up trial never counts, and never changes a sheet's numbered trials.
-10. A design without warm-ups, or an old book, gives just the answers that it gave before there were any.
+10. A design without warm-ups, or an old book, gives just the answers that it gave before there were any,
+    except where these notes or README.md now give another.
+11. No command removes a lost mark without naming its sheet and trial.
 
 ## Other rules
 - One streak holds for every condition. There's no limit on pictures or sounds in a row.

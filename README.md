@@ -43,6 +43,9 @@ A lost trial is *owed* until a *stand-in* for it, with the same item and conditi
 page doesn't show which they are. Make-up sheets lead the run order, and are printed and marked like
 the *ordinary* ones. If you spoil one or lose a stand-in, run `makeup` again.
 
+Unmarking a sheet of either kind clears its lost marks, and lists them, lowest sheet first, as in
+`No longer lost on sheet 1: 1-3.` If that was a mistake, mark it done and those trials lost again.
+
 In the export, `use` is `counts`, `lost` or `spare` for each trial of a done sheet, and `for_sheet` and
 `for_trial` name a stand-in's original. Only the trials that count in a complete block have a `block`.
 
@@ -174,6 +177,7 @@ always passes these checks is only tested.
 - Reading the command line, including sheet and trial numbers, and all that's printed or exported,
   including the table in `status`, and that a block is shown as complete once it is. The pages, the run
   order, the sessions still needed and the export's blocks and uses are compared with a plain model.
+- Each command names just the lost marks that it removes.
 - Writing the file. A change to the book is saved whole or not at all, even in a power cut or with two
   commands at once.
 

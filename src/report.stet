@@ -52,7 +52,15 @@ pub fn added(book: Book, had: Size) -> Text {
 pub fn marking(book: Book, chosen: [Positive], outcome: Outcome) -> Text {
   changed = chosen.filter(number => book.sheets[number - 1].outcome != outcome)
   same = chosen.filter(number => book.sheets[number - 1].outcome == outcome)
-  listed("Now {outcome.name}", changed) + listed("Already {outcome.name}", same)
+  var text = listed("Now {outcome.name}", changed) + listed("Already {outcome.name}", same)
+
+  // A sheet keeps its lost marks only while it's done, and nothing else records which they were.
+  if outcome is :done { return text }
+  for number in changed.sorted() {
+    text += listed("No longer lost on sheet {number}", book.sheets[number - 1].lost)
+  }
+
+  text
 }
 
 // The same for some trials of one sheet.

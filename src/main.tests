@@ -12,6 +12,7 @@ const forest: [u8] = embed "../examples/forest.txt"
 const four_sheets: [u8] = embed "golden/four-sheets.json"  // saved by the first version
 const river: [u8] = embed "golden/river.json"  // saved before trials could be lost
 const made_up: [u8] = embed "golden/made-up.json"  // sheet 3 is a make-up, and each has lost trials
+const slips: [u8] = embed "golden/slips.json"  // has names that a design can't have now
 
 fn with_tool(scene: fn()) {
   scenarios.run(main, autostart: false, files: [("forest.txt", forest.utf8_lossy())], scene)
@@ -507,6 +508,64 @@ test "check and start give the warm-ups a line, and leave them out of the rest" 
       Run `sessions plan` before the next session.
 
       """
+  })
+}
+
+// The first 14 lines of a design, which stop in its list of sounds.
+const river_start = "title: River animals\nlength: 4\nstreak: 3\n\n[conditions]\nquiet\nrain\n\n"
+  + "[pictures]\ncaiman.jpg\notter.jpg\n\n[sounds]\nfrog.wav\n"
+
+test "a slip for a heading is refused, so the warm-ups below it aren't dealt as items"
+    with scenarios {
+  (rest, line) = each(
+    ("heron.wav[warm-up sounds]", 15),
+    ("heron.wav\n\nWarm-ups:", 17),
+    ("heron.wav\nWarm-up sounds", 16),
+    ("heron.wav\n[warm-ups] # new", 16),
+  )
+  with_tool(() => {
+    write_file("slip.txt", "{river_start}{rest}\ndog.wav\n")
+    expect run_command(each("check slip.txt", "start b slip.txt")) == refused(
+      "slip.txt, line {line}: expected [conditions], [pictures] or [sounds], "
+        + "or else [warm-up pictures] or [warm-up sounds]"
+    )
+    expect read_file("b") is none
+  })
+}
+
+test "names and comments that only resemble a heading are read as before" with scenarios {
+  rest = "heron.wav\n# more\t[warm-up sounds] come later\n"
+    + "warm-up.wav\nowl.wav [loud]\nsounds\nwarm-up song\n"
+  with_tool(() => {
+    write_file("names.txt", "{river_start}{rest}".replace("\n", "\r\n"))
+    expect output_of("check names.txt") == """
+      River animals: 2 pictures and 6 sounds in 2 conditions.
+      A session has 4 trials, and the longest streak is 3.
+      A block is 4 sheets, and has every item in every condition 1 time.
+      With length: 8, a block would be only 2 sheets.
+
+      """
+  })
+}
+
+test "an old book opens with its sheets unchanged, even if it has slips for names" with scenarios {
+  with_tool(() => {
+    write_file("b", slips)
+    exported = output_of("export b")
+    expect exported == """
+      sheet,outcome,block,form,copy_of,trial,kind,item,condition,use,for_sheet,for_trial
+      1,done,,1,,1,picture,caiman.jpg,quiet,lost,,
+      1,done,,1,,2,picture,otter.jpg,rain,lost,,
+      1,done,,1,,3,sound,warm-ups:,rain,lost,,
+      1,done,,1,,4,sound,heron.wav[warm-up sounds],quiet,counts,,
+      2,done,,2,,1,sound,heron.wav[warm-up sounds],rain,counts,,
+      2,done,,2,,2,picture,otter.jpg,quiet,counts,,
+      2,done,,2,,3,sound,warm-ups:,quiet,counts,,
+      2,done,,2,,4,picture,caiman.jpg,rain,counts,,
+
+      """
+    expect output_of("plan b").starts_with("New: 3-4.\n")
+    expect output_of("export b").starts_with(exported)
   })
 }
 

@@ -161,6 +161,77 @@ test "a slip for a warm-up heading isn't taken for an item, but a name like one 
   expect parse(small + "warm-up sounds\nwarm-up: dog\nwarm-up picture 1").items.size == 5
 }
 
+// A way of typing a line that makes no difference to whether it's a slip.
+type Typo = capital | space | no_break_space | hyphen | typeset_hyphen | joiner | soft_hyphen
+
+fn with_typos(line: Str, typos: [(u8, Typo)]) -> Text {
+  var chars = line.char_list().map(char => "{char}")
+  for (position, typo) in typos {
+    edit char = chars[Int(position) % chars.size]
+    char = match typo {
+      :capital => char.upper_ascii()
+      :space => " {char}"
+      :no_break_space => "{char}\u{a0}"
+      :hyphen => "-{char}"
+      :typeset_hyphen => "{char}\u{2010}\u{2011}"
+      :joiner => "\u{200d}{char}"
+      :soft_hyphen => "{char}\u{ad}"
+    }
+  }
+
+  chars.join("")
+}
+
+const every_heading: List<Text> = [
+  "[conditions]", "[pictures]", "[sounds]", "[warm-up pictures]", "[warm-up sounds]",
+]
+
+test "no name in any list has a heading in it" (start: Text, end: Text, typos: List<(u8, Typo)>) {
+  heading = each(every_heading)
+  typed = with_typos(each(heading, heading.replace("-", "").replace(" ", "")), typos)
+  line = "x{start}{typed}{end}".replace("\n", "")
+  expect mistake_in(small + "{each(every_heading)}\n{line}\ndog").starts_with("11: ")
+}
+
+test "no name in any list only announces warm-ups" (note: Text, typos: List<(u8, Typo)>) {
+  words = each("warm-up", "warmups") + each("", " picture", " pictures", " sound", " sounds")
+  typed = with_typos(each(words, "[{words}", "{words}]", "[[{words}]]"), typos)
+  for ending in ["", ":{note}", " #{note}"] {
+    for list in every_heading {
+      expect mistake_in(small + "{list}\n{typed}{ending.replace("\n", "")}\ndog")
+        .starts_with("11: ")
+    }
+  }
+}
+
+test "a name that says more than a heading, or less, is kept" (typos: List<(u8, Typo)>) {
+  name = with_typos(
+    each(
+      "warm-up.wav",
+      "warm-up song",
+      "warm-up sounds 2",
+      "[warm-up] dog",
+      "my warm-ups",
+      "dog: warm-up",
+      "warm: up",
+      "owl.wav [loud]",
+      "owl.wav [sound]",
+      "owl.wav [sounds",
+      "owl.wav sounds]",
+      "owl.wav [warm-ups]",
+      "sounds",
+      "sounds # new",
+    ),
+    typos,
+  )
+  expect parse(small + name).items[2].name == unicode.trim(name)
+}
+
+test "a title isn't in a list, and may look like a slip" {
+  title = each("Warm-ups", "River [sounds] 2")
+  expect parse("title: {title}\n{small}").title == title
+}
+
 test "warm-ups don't make up the length" {
   expect mistake_in(small.replace("length: 2", "length: 3") + "[warm-up sounds]\ndog")
     == "0: a session of 3 trials needs as many different items, but [pictures] and [sounds] list 2"

@@ -1,14 +1,7 @@
 # Notes
 
 ## Open questions
-- **What should give way when the warm-ups would break the streak?** The ticket has them take the
-  conditions in turn from the first, and go straight on into trial 1, which they may not change. On
-  some sheets, that makes a run longer than the streak, against rule 2. For now, on just those sheets,
-  the warm-ups take their turns from the second condition. With only one condition nothing can break
-  the run, so the design is refused unless its streak covers the warm-ups too.
-- **Is a line such as `warm-up sounds:` a slip for the new heading, or still an item's name?** It used to
-  be read as a name, which rule 10 would keep. For now it's refused, like a slip for any other heading,
-  since otherwise the warm-ups below it would be dealt as items, and count.
+There are none.
 
 ## Rules that must always hold
 1. No volunteer meets the same item twice, on any sheet, counting its warm-ups.
@@ -27,6 +20,7 @@
 10. A design without warm-ups, or an old book, gives just the answers that it gave before there were any,
     except where these notes or README.md now give another.
 11. No command removes a lost mark without naming its sheet and trial.
+12. An old book still opens with its sheets unchanged, even if it has names that a design can't have now.
 
 ## Other rules
 - One streak holds for every condition. There's no limit on pictures or sounds in a row.
@@ -52,6 +46,10 @@
 - A heading has a line to itself. A line that looks like a slip for one, such as `[sounds] # new`,
   `sounds: a.wav`, `sound:` or `warm up sounds:`, is refused, and so is any other name that's wholly in
   brackets.
+- In any list, a name is also refused if it has one of the five headings anywhere in it, with both
+  brackets. So is one that, up to any colon or # and leaving out square brackets, says only "warm-up" or
+  "warm-ups", with or without "picture", "pictures", "sound" or "sounds" after that. Capitals, spaces,
+  invisible characters and hyphens, including U+2010 and U+2011, make no difference to these two rules.
 - A study may have just one condition, if its streak is at least its length plus its warm-ups.
 - Every sheet, copies and make-up sheets too, begins with one warm-up trial for each name under
   `[warm-up pictures]` and `[warm-up sounds]`, in the design's order. They take the conditions in turn

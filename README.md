@@ -74,6 +74,11 @@ A design is a UTF-8 text file, such as [examples/forest.txt](examples/forest.txt
 condition. `title` and `seed` are optional, and the same design and seed give the same sheets. A line
 that begins with # is a comment. Items are just names, and no file of that name is opened.
 
+A heading needs a line to itself. Likely slips for one are refused, such as `sounds:`, `Warm-up sounds`
+and `macaw.wav[warm-up sounds]`. **Other slips pass for names, and show only in the counts from `check`.**
+With `sounds` or `practice:` for a heading, that line and the names below it join the list above. So
+compare those counts with what you meant before you start.
+
 A *form* is one choice of items and their conditions, and a *block* is one sheet of every form. It's
 the fewest sheets that can have every item in every condition equally often. Its size depends a lot
 on the length, so `check` suggests nearby lengths that need fewer volunteers. A block is *complete* once

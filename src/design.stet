@@ -65,6 +65,10 @@ fn Draft.read_line(edit self, text: Str, line: Int) {
   }
 
   check_printable(text, line)
+  if has_heading_inside(seen) or only_announces_warm_ups(seen) {
+    fail Mistake { line, message: expected_headings(seen) }
+  }
+
   match section {
     :conditions => {
       note_name(edit @condition_lines, text, line)
@@ -110,9 +114,28 @@ fn is_meant_as_heading(text: Str) -> Bool {
   })
 }
 
+// Some editors type the last two hyphens in place of the plain one.
+fn without_hyphens(text: Str) -> Text {
+  unicode.split_where(packed(text), char => char is '-' | '\u{2010}' | '\u{2011}').join("")
+}
+
+// Joining two files gives a name such as "owl.wav[sounds]", if the first has no final newline.
+fn has_heading_inside(name: Str) -> Bool {
+  plain = without_hyphens(name)
+  Section.all.any(section => plain.contains("[{without_hyphens(section.heading)}]"))
+}
+
+// These are names such as "Warm-up sounds", "warm-ups: dog.wav" and "[warm-ups] # new".
+fn only_announces_warm_ups(name: Str) -> Bool {
+  words = without_hyphens(name.cut(':').0.cut('#').0).replace("[", "").replace("]", "")
+  ["", "picture", "pictures", "sound", "sounds"].any(
+    kind => words == "warmup{kind}" or words == "warmups{kind}"
+  )
+}
+
 fn expected_headings(slip: Str) -> Text {
   usual = "expected [conditions], [pictures] or [sounds]"
-  if not loosely(slip).contains("warmup") { return usual }
+  if not without_hyphens(slip).contains("warmup") { return usual }
   "{usual}, or else [warm-up pictures] or [warm-up sounds]"
 }
 

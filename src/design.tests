@@ -154,11 +154,18 @@ test "a warm-up can't be an item or another warm-up, whichever comes first" {
 }
 
 test "a slip for a warm-up heading isn't taken for an item, but a name like one is" {
-  slip = each("[warm-up]", "[warmup sounds]", "Warm up sounds:", "[warm-up picture] # new")
+  slip = each(
+    "[warm-up]",
+    "[warmup sounds]",
+    "Warm up sounds:",
+    "[warm-up picture] # new",
+    "warm-up sounds",
+    "warm-up: dog",
+  )
   expect mistake_in(small + slip)
     == "10: expected [conditions], [pictures] or [sounds], "
       + "or else [warm-up pictures] or [warm-up sounds]"
-  expect parse(small + "warm-up sounds\nwarm-up: dog\nwarm-up picture 1").items.size == 5
+  expect parse(small + "warm-up picture 1").items.size == 3
 }
 
 // A way of typing a line that makes no difference to whether it's a slip.

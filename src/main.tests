@@ -533,6 +533,17 @@ test "a slip for a heading is refused, so the warm-ups below it aren't dealt as 
   })
 }
 
+test "a comment that would hide the heading after it is refused" with scenarios {
+  line_break = each("\u{2028}", "\r")
+  with_tool(() => {
+    rest = "heron.wav\n# throwaway trials{line_break}[warm-up sounds]\ndog.wav\n"
+    write_file("comment.txt", "{river_start}{rest}")
+    expect run_command("check comment.txt") == refused(
+      "comment.txt, line 16: this comment has text after an unusual line break. Use a plain one"
+    )
+  })
+}
+
 test "names and comments that only resemble a heading are read as before" with scenarios {
   rest = "heron.wav\n# more\t[warm-up sounds] come later\n"
     + "warm-up.wav\nowl.wav [loud]\nsounds\nwarm-up song\n"

@@ -66,6 +66,35 @@ test "a line that looks like a heading, a setting, a comment or nothing is never
   }
 }
 
+// What an editor may show as the end of a line, besides LF and CRLF.
+const odd_breaks: List<Text> = ["\r", "\u{b}", "\u{c}", "\u{85}", "\u{2028}", "\u{2029}"]
+
+test "no line is hidden by the way that the one before it ends" (note: Text, mark: u8) {
+  one_line = unicode.split_where(note, char => char == '\n' or odd_breaks.has("{char}")).join("")
+  comment = "{unseen[Int(mark) % unseen.size]}#{one_line}"
+  design = "{comment}\nseed: 3\ntitle: Rio\n{small}{comment}\n[warm-up sounds]\n{comment}\ndog"
+  expect parse(design).warm_ups.size == 1
+
+  lines = design.split('\n').list()
+  odd = each(odd_breaks)
+  for line in 1..lines.size {
+    joined = lines[..line].join("\n") + odd + lines[line..].join("\n")
+    expect mistake_in(joined).starts_with("{line}: ")
+  }
+}
+
+test "a comment may have tabs, and any line break that hides nothing" {
+  odd = each(odd_breaks)
+  mark = each(unseen)
+  comment = each("# a\tb{odd}", "# a{odd} \t{mark}{odd}\u{1a}\r", "{mark}{odd}# a")
+  expect parse("{comment}\n{small}{comment}") == parse(small)
+}
+
+test "a comment's text is found after any number of blank lines" {
+  expect mistake_in(small + "# a{each(odd_breaks)} {each(odd_breaks)}\t{each("b", "# b")}\r\r\n")
+    .starts_with("10: ")
+}
+
 test "a name keeps its spaces and joiners, since it may be a file's" {
   name = each("tree  frog", "tree\u{a0}frog", "fro g", "a\u{200c}b", "\u{2764}\u{fe0f}")
   expect parse(small + name).items[2].name == name

@@ -40,6 +40,8 @@ There are none.
   accents do, and so does the kind of apostrophe.
 - A comment begins at a # that starts a line, and nowhere else. So `#ff0000` is left out, and
   `owl.wav # new` is a name.
+- A comment is refused if it has visible text after a carriage return, vertical tab, form feed, U+0085,
+  U+2028 or U+2029. Spaces and control characters aren't visible text. Line numbers count only LF and CRLF.
 - A line of a design is read as it looks: invisible characters, and the kind or number of spaces
   between words, don't make a name new or hide a heading. A name still keeps them, apart from a byte
   order mark at its start.

@@ -178,7 +178,7 @@ always passes these checks is only tested.
 - Warm-ups never count, and change no numbered trial. They're stored on no sheet, and books with and
   without them are given the same random commands and compared.
 - Reading the design, which also refuses a name that's the same as another but for its spacing or an
-  invisible character.
+  invisible character, and a comment that would hide the line after it.
 - Reading the command line, including sheet and trial numbers, and all that's printed or exported,
   including the table in `status`, and that a block is shown as complete once it is. The pages, the run
   order, the sessions still needed and the export's blocks and uses are compared with a plain model.

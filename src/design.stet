@@ -50,7 +50,8 @@ pub fn parse(text: Str) -> Study {
 
 fn Draft.read_line(edit self, text: Str, line: Int) {
   seen = as_seen(text)
-  if seen.is_empty() or seen.starts_with("#") { return }
+  if seen.is_empty() { return }
+  if seen.starts_with("#") { return check_comment(text, line) }
   if is_meant_as_heading(seen) {
     @section = Section.all.first_where(section => packed(seen) == packed("[{section.heading}]"))
       else fail Mistake { line, message: expected_headings(seen) }
@@ -176,6 +177,26 @@ fn read_positive(setting: Setting, value: Str, line: Int) -> Positive {
 fn check_printable(text: Str, line: Int) {
   if text.char_list().any(char => char.is_unsafe_to_print()) {
     fail Mistake { line, message: "there's a tab or another control character in this line" }
+  }
+}
+
+// Only LF ends a line here, but an editor may show these as ending one too.
+fn is_odd_break(char: Char) -> Bool {
+  char is '\r' | '\u{b}' | '\u{c}' | '\u{85}' | '\u{2028}' | '\u{2029}'
+}
+
+fn is_visible(char: Char) -> Bool {
+  not (char.is_space() or char.is_unsafe_to_print() or unicode.is_default_ignorable(char))
+}
+
+// Refuses a comment that would swallow what looks like the next line.
+fn check_comment(text: Str, line: Int) {
+  lines_shown = unicode.split_where(text, char => is_odd_break(char))
+  if lines_shown.count(shown => shown.char_list().any(char => is_visible(char))) > 1 {
+    fail Mistake {
+      line,
+      message: "this comment has text after an unusual line break. Use a plain one",
+    }
   }
 }
 

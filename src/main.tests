@@ -336,6 +336,21 @@ test "status shows the imbalance, and then its repair" with scenarios {
   })
 }
 
+test "status gives no balance while only a make-up sheet is done" with scenarios {
+  with_tool(() => {
+    write_file("b", made_up)
+    _ = output_of("unmark b 2 1")
+    expect output_of("status b") == """
+      River animals
+      Done: 3.
+      Waiting: 1-2.
+      Lost on sheet 3: 2.
+      Run next, in this order: 1-2.
+
+      """
+  })
+}
+
 test "export gives each trial with its sheet's outcome and block" with scenarios {
   with_tool(() => {
     write_file("tiny.txt", "length: 1\nstreak: 1\n[conditions]\n+6 dB\nsoft\n[sounds]\na, b\n")

@@ -900,7 +900,10 @@ fn expect_status_as_modeled(model: Model) {
   expect status.ends_with(
     if order.is_empty() { "next session.\n" } else { "order: {numbers.text(order)}.\n" }
   )
-  if not model.pages.any(page => page.outcome == "done") { return }
+  if not model.pages.any(page => page.outcome == "done" and page.form is not none) {
+    expect not status.contains("\n\n")
+    return
+  }
 
   blocks = model.places()
     .filter(place => model.block(place) is not none)
@@ -1053,6 +1056,28 @@ test "every command names just the lost marks that it removes" (history: History
       named = named_as_cleared(command.run().stdout)
       after = lost_marks()
       expect named.sorted() == before.filter(place => not after.has(place))
+    }
+  })
+}
+
+test "status speaks of balance just when an ordinary sheet is done" (history: History)
+    with scenarios {
+  set_time_limit(120s)
+  waiting = each("1", "1-2")
+  with_tool(() => {
+    write_file("b", made_up)
+    _ = output_of("unmark b {waiting}")
+    for command in history {
+      _ = command.run()
+      pages = pages_in(output_of("export b"))
+      status = output_of("status b")
+      has_data = pages.any(page => page.outcome == "done" and page.form is not none)
+      for part in ["\n\n", "complete block", "balance", "least"] {
+        expect status.contains(part) == has_data
+      }
+
+      // Whatever the rule above, a study in which nothing counts is never in balance.
+      expect pages.any(page => page.uses.has("counts")) or not status.contains("in exact balance")
     }
   })
 }

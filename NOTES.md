@@ -91,7 +91,7 @@ There are none.
 - On done sheets, an ordinary trial counts unless it's lost. A stand-in counts while its original is
   lost and it isn't, and if several could, only the lowest-numbered sheet's does. Fillers never count.
 - The first three rows of the table in `status` use the trials that count, and the others use the done
-  ordinary sheets, whole. It's shown once any sheet is done, even if that's only a make-up sheet.
+  ordinary sheets, whole. It and the line about blocks are shown only while an ordinary sheet is done.
 - The export names a stand-in's original whatever its sheet's outcome. It gives a block only for a
   trial that counts in a complete one, and a stand-in takes its original's. A warm-up has neither, and
   is `spare` once its sheet is done.

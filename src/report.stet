@@ -95,7 +95,12 @@ pub fn status(book: Book) -> Text {
   text += listed("Waiting", book.numbers_with(:waiting))
   text += listed("Not yet replaced", planner.unreplaced(book))
   for at, sheet in book.sheets { text += listed("Lost on sheet {at + 1}", sheet.lost) }
-  if book.sheets.any(sheet => sheet.outcome is :done) { text += "\n{balance_so_far(book)}\n" }
+
+  // A make-up sheet only stands in for ordinary ones, so on its own it gives nothing to balance.
+  if book.sheets.any(sheet => sheet.outcome is :done and not sheet.is_makeup()) {
+    text += "\n{balance_so_far(book)}\n"
+  }
+
   text + reminder(book) + what_next(book)
 }
 

@@ -133,3 +133,22 @@ test "where some item can never follow some condition, the other effects still e
   study = sample(items, conditions, length)
   expect_even_places(study, dealt(study, 1200))
 }
+
+// In many of these designs, some other effect can't even out, and pulls against the items' places
+// for good. The limit is on the sum of an item's distances from the middle, and not on their mean,
+// so any leaning that lasts will pass it in the end.
+test "with few conditions or many, no item keeps coming early or late" {
+  set_time_limit(120s)
+  length = each(2, 3, 5)
+  items = each(length + 1, 2 * length, 6 * length + 1)
+  study = sample(items, each(2, 3, 7, 12, 14), length, streak: 1)
+  var lateness = List.filled(items, 0.0), furthest = 0.0
+  for trials in dealt(study, 6000) {
+    for at, trial in trials {
+      lateness[trial.item] += F64(at) - F64(length - 1) / 2.0
+      furthest = max(furthest, lateness[trial.item].abs())
+    }
+  }
+
+  expect furthest <= 8.0 * F64(length)
+}

@@ -15,6 +15,8 @@ There are none.
 6. After sheets are spoiled or skipped, the next ones make up for what's missing.
 7. On the ordinary sheets, no item or condition keeps coming early, or late, or after the same
    condition. Each item follows each condition about equally often, or as nearly as the design allows.
+   Where a session has fewer trials than there are conditions, what an item follows gives way, so that
+   no item keeps coming early or late as sheets add up.
 8. No lost trial is forgotten or counted twice. `status` never reports exact balance while one is owed.
 9. A warm-up trial never counts, and never changes a sheet's numbered trials.
 10. A design without warm-ups, or an old book, gives just the answers that it gave before there were any,

@@ -168,6 +168,8 @@ always passes these checks is only tested.
   back the spoiled mark of a sheet that has been copied.
 - Which condition follows which, and each item's mean position, even out as sheets add up. These are
   close and not exact, and `status` shows how close. An item needn't be in each position equally often.
+  With 30 items, 12 conditions and length 5, every item's mean is within 0.05 of the middle after 8,640
+  sheets.
 - Each sheet, and each condition on it, gets about its share of pictures and sounds. In every design
   of up to 24 items and 10 conditions, it's at worst three off, to the nearest whole number. If half of
   those items are sounds, a sheet of four trials or more has both kinds.
@@ -196,11 +198,13 @@ volunteers won't cure:
 - **A session has fewer trials than there are conditions.** An item may then never follow some
   condition, because none of its sheets has another trial in it. With 12 items, that happens with 3
   conditions at length 2, and with 4 conditions at length 3. If the length is at most half the number
-  of conditions, some conditions never meet, so they can't follow each other either.
+  of conditions, some conditions never meet, so they can't follow each other either. In all of these
+  short sessions, what an item follows gives way to the items' mean positions, so it may be less even
+  than the design allows.
 - **The streak is 1, and the length divides the number of items** but isn't a multiple of the number
   of conditions. With 12 items, an item follows one condition twice as often as another with 2
   conditions at length 3, and about 1.3 times as often with 3 conditions at length 4.
 
-There the program comes as close as its search can, while still keeping the other effects even. That
-isn't proved to be the closest possible. To stay clear of the limit, make the length a multiple of the
-number of conditions.
+In both kinds, the program still keeps the other effects even, and then comes as close as its search
+can. That isn't proved to be the closest possible. To stay clear of the limit, make the length a
+multiple of the number of conditions.

@@ -152,3 +152,9 @@ test "with few conditions or many, no item keeps coming early or late" {
 
   expect furthest <= 8.0 * F64(length)
 }
+
+test "in short sessions, the conditions that can meet still follow each other about equally often" {
+  (items, conditions, length, pairs) = each((30, 12, 5, 96), (12, 10, 3, 40), (3, 7, 3, 28))
+  steps = steps_on(dealt(sample(items, conditions, length), 4200))
+  expect steps.size == pairs and spread(steps.values()) <= 10
+}

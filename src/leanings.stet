@@ -9,16 +9,17 @@ const quarters = 4
 
 pub type Leanings {
   shape: Shape,
+  conditions_met: Size,
   item_lateness: Tally,  // the sum of each item's `lateness`
   pair_lateness: Tally,  // the same for each item in each condition
   visits: Tally,         // how often each item came in each quarter of a session
   follows: Tally,        // how often each item came straight after each condition
-  steps: Tally,          // how often each condition came straight after each different one
+  steps: Tally,          // how often each condition came straight after each one that it can meet
   weights: Weights,
 }
 
-// What each tally's unevenness counts for, where that of `visits` counts for 1.
-data Weights { item_lateness: F64, pair_lateness: F64, follows: F64, steps: F64 }
+// What each tally's unevenness counts for.
+data Weights { item_lateness: F64, pair_lateness: F64, visits: F64, follows: F64, steps: F64 }
 
 fn Weights.of(shape: Shape) -> Weights {
   length = F64(shape.length)
@@ -27,31 +28,36 @@ fn Weights.of(shape: Shape) -> Weights {
     // more, and more still in a longer session, where that leaves room for the other effects.
     item_lateness: min(2.0 * length, 128.0) / (length * length),
     pair_lateness: 1.0 / (length * length),
-    follows: 5.0,
+    visits: 1.0,
+    // If a session can't have every condition, an item's place all but decides what it follows.
+    follows: if shape.length < shape.conditions { 0.5 } else { 5.0 },
     steps: length * length / 4.0,
   }
 }
 
 pub fn Leanings.new(shape: Shape) -> Leanings {
+  conditions_met = shape.conditions_met()
   Leanings {
     shape,
+    conditions_met,
     item_lateness: Tally.new(1, shape.items),
     pair_lateness: Tally.new(1, shape.items * shape.conditions),
     visits: Tally.new(quarters, shape.items),
     follows: Tally.new(shape.items, shape.conditions),
-    steps: Tally.new(1, shape.conditions * (shape.conditions - 1)),
+    steps: Tally.new(1, shape.conditions * conditions_met),
     weights: Weights.of(shape),
   }
 }
 
 // In some designs not every effect can even out. One that keeps growing would pull ever harder, and
-// unbalance the rest. So these two give way: first an item's lateness within each condition, which
-// isn't promised, and then what an item follows.
+// unbalance the rest. So these three give way: an item's lateness within each condition and its
+// visits to each quarter, which aren't promised, and what an item follows.
 pub fn Leanings.reweigh(edit self) {
   full = Weights.of(@shape)
   @weights = Weights {
     ..full,
     pair_lateness: full.pair_lateness * easing(@pair_lateness, 8.0 * F64(@shape.length)),
+    visits: full.visits * easing(@visits, 15.0),
     follows: full.follows * easing(@follows, 15.0),
   }
 }
@@ -66,7 +72,7 @@ pub fn Leanings.score(self) -> F64 {
     + @weights.item_lateness * @item_lateness.unevenness()
     + @weights.pair_lateness * @pair_lateness.unevenness()
     + @weights.follows * @follows.unevenness()
-    + @visits.unevenness()
+    + @weights.visits * @visits.unevenness()
 }
 
 // A quick guide to what a trial would add to the score, at this position of a new sheet. It's low
@@ -75,7 +81,8 @@ pub fn Leanings.score(self) -> F64 {
 pub fn Leanings.cost(self, trial: Trial, at: Int, pattern: [Size]) -> F64 {
   leaning = @weights.item_lateness * @item_lateness.excess(0, trial.item)
     + @weights.pair_lateness * @pair_lateness.excess(0, @pair_index(trial))
-  of_place = leaning * F64(@lateness(at)) + @visits.excess(@quarter(at), trial.item)
+  of_place =
+    leaning * F64(@lateness(at)) + @weights.visits * @visits.excess(@quarter(at), trial.item)
   if at == 0 { return of_place }
   of_place + @weights.follows * @follows.excess(trial.item, pattern[at - 1])
 }
@@ -121,6 +128,11 @@ fn Leanings.pair_index(self, trial: Trial) -> Int {
 }
 
 // Repeats have no place in `steps`: fixing their number would let a volunteer guess what's next.
+// Nor do conditions that never meet: steps don't give way, so they may only count what can even
+// out.
 fn Leanings.step_index(self, from: Size, to: Size) -> Int {
-  from * (@shape.conditions - 1) + if to > from { to - 1 } else { to }
+  // Each row has the conditions that are just ahead of its own, and then those just behind it.
+  ahead = if to > from { to - from } else { to - from + @shape.conditions }
+  behind = @shape.conditions - ahead
+  from * @conditions_met + if ahead < @shape.length { ahead - 1 } else { @conditions_met - behind }
 }

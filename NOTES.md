@@ -31,12 +31,14 @@ There are none.
   it's for the researcher to give each volunteer one sheet.
 - What an item follows is the condition of the trial just before it, even if that's its own. Trial 1
   follows nothing, even after warm-ups, which play no part in the blocks, the order effects or `status`.
-- For rule 7, it's enough that each item's mean position is even. With 2 conditions, a streak of 1 and
-  an odd length, some items may never come first.
+- For rule 7, it's enough that each item's mean position is even over all conditions together. With 2
+  conditions, a streak of 1 and an odd length, some items may never come first.
 - Rules 4 and 7 assume that a spoiled sheet is replaced before the sheets after it are run.
   Otherwise the gap stays until its replacement is run.
 - `start` copies the design into the book, so later edits to the design change nothing. It never
   overwrites a file.
+- A page doesn't show which copy of a book it came from, and two copies may deal different sheets under
+  the same number.
 - Two items can't have the same name, even a picture and a sound, or if either is a warm-up, and nor
   can two conditions. Capitals and the way that an accent was typed don't make names different, but
   accents do, and so does the kind of apostrophe.

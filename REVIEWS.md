@@ -1,5 +1,8 @@
 # Reviews
 
+Nothing below is open. The three bugs are fixed, and so are questions 1 and 2. The owner settled
+questions 3 to 10 as the program behaves.
+
 ## 2027-01-09, of 07161e5
 **No bug was found.**
 

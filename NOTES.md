@@ -20,7 +20,8 @@ There are none.
 8. No lost trial is forgotten or counted twice. `status` never reports exact balance while one is owed.
 9. A warm-up trial never counts, and never changes a sheet's numbered trials.
 10. A design without warm-ups, or an old book, gives just the answers that it gave before there were any,
-    except where these notes or README.md now give another.
+    apart from the order of trials on sheets not yet dealt, and the rules below on slips for headings,
+    comments, naming lost marks and when `status` shows the balance.
 11. No command removes a lost mark without naming its sheet and trial.
 12. An old book still opens with its sheets unchanged, even if it has names that a design can't have now.
 

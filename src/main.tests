@@ -14,6 +14,10 @@ const river: [u8] = embed "golden/river.json"  // saved before trials could be l
 const made_up: [u8] = embed "golden/made-up.json"  // sheet 3 is a make-up, and each has lost trials
 const slips: [u8] = embed "golden/slips.json"  // has names that a design can't have now
 
+// This has a warm-up, and a make-up sheet whose stand-in counts and whose filler is lost.
+const lost_filler: [u8] = embed "golden/lost-filler.json"
+const short_sessions: [u8] = embed "golden/short-sessions.json"  // 12 conditions, at length 5
+
 fn with_tool(scene: fn()) {
   scenarios.run(main, autostart: false, files: [("forest.txt", forest.utf8_lossy())], scene)
 }
@@ -678,6 +682,108 @@ test "warm-ups are exported as spare, can't be lost, and play no part in status"
         an item's mean position              2.0   3.0
 
       Run `sessions plan` before the next session.
+
+      """
+  })
+}
+
+test "copies and make-up sheets have warm-ups too, on the page and in the export" with scenarios {
+  with_tool(() => {
+    write_file("b", lost_filler)
+    expect output_of("spoiled b 4")
+      == "Now spoiled: 4.\nRun `sessions plan` before the next session.\n"
+    expect output_of("plan b 1")
+      == "New: 5.\nSheet 5 takes the place of sheet 4.\nRun next, in this order: 5.\n"
+    expect run_command("lost b 1 1 5") == refused("there's no trial 5: a sheet has 4")
+    expect output_of("export b") == """
+      sheet,outcome,block,form,copy_of,trial,kind,item,condition,use,for_sheet,for_trial
+      1,done,,1,,W1,sound,dog.wav,rain,spare,,
+      1,done,1,1,,1,picture,caiman.jpg,quiet,counts,,
+      1,done,,1,,2,picture,otter.jpg,rain,lost,,
+      1,done,1,1,,3,sound,heron.wav,quiet,counts,,
+      1,done,1,1,,4,sound,"frog, near.wav",rain,counts,,
+      2,done,,2,,W1,sound,dog.wav,quiet,spare,,
+      2,done,1,2,,1,sound,heron.wav,rain,counts,,
+      2,done,1,2,,2,sound,"frog, near.wav",quiet,counts,,
+      2,done,1,2,,3,picture,caiman.jpg,rain,counts,,
+      2,done,1,2,,4,picture,otter.jpg,quiet,counts,,
+      3,done,,,,W1,sound,dog.wav,rain,spare,,
+      3,done,,,,1,sound,"frog, near.wav",quiet,spare,,
+      3,done,1,,,2,picture,otter.jpg,rain,counts,1,2
+      3,done,,,,3,picture,caiman.jpg,quiet,spare,,
+      3,done,,,,4,sound,heron.wav,rain,lost,,
+      4,spoiled,,1,,W1,sound,dog.wav,quiet,,,
+      4,spoiled,,1,,1,sound,"frog, near.wav",rain,,,
+      4,spoiled,,1,,2,sound,heron.wav,quiet,,,
+      4,spoiled,,1,,3,picture,otter.jpg,rain,,,
+      4,spoiled,,1,,4,picture,caiman.jpg,quiet,,,
+      5,waiting,,1,4,W1,sound,dog.wav,quiet,,,
+      5,waiting,,1,4,1,sound,"frog, near.wav",rain,,,
+      5,waiting,,1,4,2,sound,heron.wav,quiet,,,
+      5,waiting,,1,4,3,picture,otter.jpg,rain,,,
+      5,waiting,,1,4,4,picture,caiman.jpg,quiet,,,
+
+      """
+    expect output_of("print b 3") == """
+      River animals
+      Sheet 3, make-up
+      This sheet is already done. Don't run it again.
+
+      Volunteer: ______________  Date: ____________  [ ] done  [ ] spoiled
+
+       #  Kind     Item            Condition  Response
+      W1  sound    dog.wav         rain       ____________________
+       1  sound    frog, near.wav  quiet      ____________________
+       2  picture  otter.jpg       rain       ____________________
+       3  picture  caiman.jpg      quiet      ____________________
+       4  sound    heron.wav       rain       ____________________
+
+      """
+  })
+}
+
+test "check refuses one condition with a streak that leaves no room for warm-ups" with scenarios {
+  with_tool(() => {
+    lists =
+      "[conditions]\nquiet\n\n[pictures]\ncaiman.jpg\notter.jpg\n\n[warm-up sounds]\ndog.wav\n"
+    write_file("one.txt", "length: 2\nstreak: 2\n\n{lists}")
+    expect run_command("check one.txt") == refused(
+      "one.txt: with only one condition, streak has to be at least the length plus the warm-ups"
+    )
+  })
+}
+
+// By then the dealer's weights have eased off, so a change to any of them is likely to show here.
+test "a design and a seed still give the same sheets after 2,000 short sessions" with scenarios {
+  with_tool(() => {
+    write_file("b", short_sessions)
+    expect output_of("plan b 2000") == "New: 1-2000.\nRun next, in this order: 1-2000.\n"
+    expect output_of("print b 1999-2000") == """
+      Short sessions
+      Sheet 1999
+      For one volunteer who hasn't taken part before. Go from top to bottom.
+
+      Volunteer: ______________  Date: ____________  [ ] done  [ ] spoiled
+
+      #  Kind     Item  Condition  Response
+      1  picture  p8    c10        ____________________
+      2  picture  p9    c11        ____________________
+      3  picture  p5    c7         ____________________
+      4  picture  p6    c8         ____________________
+      5  picture  p7    c9         ____________________
+      \u{c}
+      Short sessions
+      Sheet 2000
+      For one volunteer who hasn't taken part before. Go from top to bottom.
+
+      Volunteer: ______________  Date: ____________  [ ] done  [ ] spoiled
+
+      #  Kind     Item  Condition  Response
+      1  picture  p11   c1         ____________________
+      2  picture  p14   c4         ____________________
+      3  picture  p10   c12        ____________________
+      4  picture  p13   c3         ____________________
+      5  picture  p12   c2         ____________________
 
       """
   })

@@ -147,7 +147,15 @@ test "a heading is read or refused, however it's written and whatever follows it
 }
 
 test "a name that only resembles a heading is kept" {
-  name = each("sound: on", "picture [1].jpg", "sounds of rain", "[soundscape] 2", "a:", "take #2")
+  name = each(
+    "sound: on",
+    "picture [1].jpg",
+    "sounds of rain",
+    "[soundscape] 2",
+    "a:",
+    "take #2",
+    "-sounds:",
+  )
   expect parse(small + name).items[2].name == name
 }
 
@@ -263,6 +271,16 @@ test "a name that says more than a heading, or less, is kept" (typos: List<(u8, 
   expect parse(small + name).items[2].name == unicode.trim(name)
 }
 
+test "a line with two faults is refused for the first that's checked" {
+  headings = "expected [conditions], [pictures] or [sounds]"
+  expect mistake_in(small + "[sounds]\towl") == "10: {headings}"
+  expect mistake_in(small + "title: a\t[sounds]") == "10: settings go at the top, above the lists"
+  expect mistake_in(small + "owl\t[sounds]")
+    == "10: there's a tab or another control character in this line"
+  expect mistake_in("sounds:") == "1: {headings}"
+  expect mistake_in("owl [sounds]").starts_with("1: expected title:")
+}
+
 test "a title isn't in a list, and may look like a slip" {
   title = each("Warm-ups", "River [sounds] 2")
   expect parse("title: {title}\n{small}").title == title
@@ -277,6 +295,7 @@ test "with only one condition, the streak has to cover the warm-ups too" {
   design = small.replace("rain\n", "") + "[warm-up sounds]\ndog\nbell"
   expect mistake_in(design.replace("streak: 1", "streak: {each(2, 3)}"))
     == "0: with only one condition, streak has to be at least the length plus the warm-ups"
+  expect mistake_in(design) == "0: with only one condition, streak has to be at least the length"
   expect parse(design.replace("streak: 1", "streak: {each(4, Int.max_value())}")).warm_ups.size == 2
 }
 

@@ -1,4 +1,5 @@
-// A slow, plain reading of NOTES.md, which knows a study only by its exported trials.
+// A slow, plain reading of the rules for ordinary sheets, which knows a study only by its exported
+// trials.
 
 pub data Line { kind: Text, item: Text, condition: Text }
 
@@ -92,8 +93,7 @@ pub fn block_for(pages: [Page], page: Page, forms: Int) -> Int? {
 }
 
 // How often each of these items is in each of these conditions.
-pub fn pair_counts(pages: [Page], items: [Text], conditions: [Text]) -> List<Int> {
-  lines = pages.flat_map(page => page.lines)
+pub fn pair_counts(lines: [Line], items: [Text], conditions: [Text]) -> List<Int> {
   items.flat_map(
     item => conditions.map(
       condition => Int(lines.count(line => line.item == item and line.condition == condition))

@@ -72,6 +72,15 @@ fn headings(printed: Str) -> List<Text> {
   printed.lines().filter(line => line.starts_with("Sheet ")).map(line => "{line}")
 }
 
+// The trials on a sheet's page, each as its number, kind, item and condition. The names can't have
+// spaces in them.
+fn printed_trials(book: Str, number: Int) -> List<List<Text>> {
+  lines_above = 7
+  output_of("print {book} {number}")
+    .lines()[lines_above..]
+    .map(row => row.words().list()[..4].map(word => "{word}"))
+}
+
 test "plan deals a block, or as many sheets as it's asked for" with scenarios {
   with_tool(() => {
     expect output_of("start b forest.txt").ends_with("before the next session.\n")
@@ -285,7 +294,7 @@ test "unmark names the lost marks that it clears, lowest sheet first" with scena
   })
 }
 
-test "a sheet that isn't done, or a trial that it lacks, is refused" with scenarios {
+test "lost and kept refuse a sheet that isn't done, or a trial that it lacks" with scenarios {
   command = each("lost", "kept")
   with_book(() => {
     for step in ["done b 1-2", "spoiled b 3", "lost b 1 1"] { _ = output_of(step) }
@@ -501,16 +510,17 @@ test "a spoiled make-up sheet is dealt afresh, and one that isn't needed is left
   })
 }
 
-fn river_design(warm_ups: Str, streak: Int = 3) -> Text {
-  "title: River animals\nlength: 4\nstreak: {streak}\n[conditions]\nquiet\nrain\n{warm_ups}"
-    + "[pictures]\ncaiman.jpg\notter.jpg\n[sounds]\nfrog.wav\nheron.wav\n"
+// Without warm-ups, this has 15 lines, and the last is the sound heron.wav.
+fn river_design(warm_ups: Str = "", streak: Int = 3) -> Text {
+  "title: River animals\nlength: 4\nstreak: {streak}\n\n[conditions]\nquiet\nrain\n\n{warm_ups}"
+    + "[pictures]\ncaiman.jpg\notter.jpg\n\n[sounds]\nfrog.wav\nheron.wav\n"
 }
 
 const three_warm_ups = "[warm-up sounds]\ndog.wav\n[warm-up pictures]\npaddle.jpg\ncanoe.jpg\n"
 
 test "check and start give the warm-ups a line, and leave them out of the rest" with scenarios {
   with_tool(() => {
-    write_file("one.txt", river_design("") + "[warm-up pictures]\ncanoe.jpg\n")
+    write_file("one.txt", river_design() + "[warm-up pictures]\ncanoe.jpg\n")
     expect output_of("check one.txt") == """
       River animals: 2 pictures and 2 sounds in 2 conditions.
       A session has 4 trials, and the longest streak is 3.
@@ -530,20 +540,16 @@ test "check and start give the warm-ups a line, and leave them out of the rest" 
   })
 }
 
-// The first 14 lines of a design, which stop in its list of sounds.
-const river_start = "title: River animals\nlength: 4\nstreak: 3\n\n[conditions]\nquiet\nrain\n\n"
-  + "[pictures]\ncaiman.jpg\notter.jpg\n\n[sounds]\nfrog.wav\n"
-
 test "a slip for a heading is refused, so the warm-ups below it aren't dealt as items"
     with scenarios {
   (rest, line) = each(
-    ("heron.wav[warm-up sounds]", 15),
-    ("heron.wav\n\nWarm-ups:", 17),
-    ("heron.wav\nWarm-up sounds", 16),
-    ("heron.wav\n[warm-ups] # new", 16),
+    ("[warm-up sounds]", 15),
+    ("\n\nWarm-ups:", 17),
+    ("\nWarm-up sounds", 16),
+    ("\n[warm-ups] # new", 16),
   )
   with_tool(() => {
-    write_file("slip.txt", "{river_start}{rest}\ndog.wav\n")
+    write_file("slip.txt", "{river_design().trim_end()}{rest}\ndog.wav\n")
     expect run_command(each("check slip.txt", "start b slip.txt")) == refused(
       "slip.txt, line {line}: expected [conditions], [pictures] or [sounds], "
         + "or else [warm-up pictures] or [warm-up sounds]"
@@ -555,19 +561,19 @@ test "a slip for a heading is refused, so the warm-ups below it aren't dealt as 
 test "a comment that would hide the heading after it is refused" with scenarios {
   line_break = each("\u{2028}", "\r")
   with_tool(() => {
-    rest = "heron.wav\n# throwaway trials{line_break}[warm-up sounds]\ndog.wav\n"
-    write_file("comment.txt", "{river_start}{rest}")
+    rest = "# throwaway trials{line_break}[warm-up sounds]\ndog.wav\n"
+    write_file("comment.txt", river_design() + rest)
     expect run_command("check comment.txt") == refused(
       "comment.txt, line 16: this comment has text after an unusual line break. Use a plain one"
     )
   })
 }
 
-test "names and comments that only resemble a heading are read as before" with scenarios {
-  rest = "heron.wav\n# more\t[warm-up sounds] come later\n"
-    + "warm-up.wav\nowl.wav [loud]\nsounds\nwarm-up song\n"
+test "names and comments that only resemble a heading are accepted" with scenarios {
+  rest =
+    "# more\t[warm-up sounds] come later\n" + "warm-up.wav\nowl.wav [loud]\nsounds\nwarm-up song\n"
   with_tool(() => {
-    write_file("names.txt", "{river_start}{rest}".replace("\n", "\r\n"))
+    write_file("names.txt", (river_design() + rest).replace("\n", "\r\n"))
     expect output_of("check names.txt") == """
       River animals: 2 pictures and 6 sounds in 2 conditions.
       A session has 4 trials, and the longest streak is 3.
@@ -633,12 +639,7 @@ test "a page begins with the warm-ups" with scenarios {
 
 test "a page keeps the streak from its warm-ups on into trial 1" with scenarios {
   with_warm_up_book(1, () => {
-    pages = [1, 2].map(
-      number => output_of("print b {number}")
-        .lines()[7..]
-        .map(row => row.words().list()[3])
-        .join(" ")
-    )
+    pages = [1, 2].map(number => printed_trials("b", number).map(trial => trial[3]).join(" "))
     expect pages.sorted()
       == ["quiet rain quiet rain quiet rain quiet", "rain quiet rain quiet rain quiet rain"]
   })
@@ -789,12 +790,12 @@ test "a design and a seed still give the same sheets after 2,000 short sessions"
   })
 }
 
-test "a change is saved whole or not at all, whatever fails" with scenarios {
+test "a plan or a sheet's mark is saved whole or not at all, whatever fails" with scenarios {
   command = each("plan b 7", "done b 1-2")
   with_book(() => check_all_or_nothing(command, reads: ["print b"]))
 }
 
-test "so are lost marks and make-up sheets" with scenarios {
+test "lost marks and make-up sheets are saved whole or not at all, whatever fails" with scenarios {
   command = each("lost b 3 1-2", "makeup b")
   with_losses(() => check_all_or_nothing(command, reads: ["export b"]))
 }
@@ -829,6 +830,18 @@ type Actions = List<Action> where it.size <= 12
 const items: List<Text> = ["a.jpg", "b.jpg", "c.wav", "d.wav"]
 const conditions: List<Text> = ["quiet", "rain"]
 
+// Starts the book b, for a study of those items and conditions.
+fn start_small_study(length: Int, streak: Int) {
+  lists = "[conditions]\nquiet\nrain\n[pictures]\na.jpg\nb.jpg\n[sounds]\nc.wav\nd.wav\n"
+  write_file("small.txt", "length: {length}\nstreak: {streak}\n{lists}")
+  _ = output_of("start b small.txt")
+}
+
+// How often each of those items is in each condition on these sheets.
+fn times_on(pages: [Page]) -> List<Int> {
+  pair_counts(pages.flat_map(page => page.lines), items, conditions)
+}
+
 // Carries out an action, and returns the outcome that each of the sheets so far should then have.
 fn carry_out(action: Action, pages: [Page], forms: Int) -> List<Text> {
   order = order_for(pages.list(), forms)
@@ -858,12 +871,11 @@ fn carry_out(action: Action, pages: [Page], forms: Int) -> List<Text> {
 }
 
 fn expect_printed_as_exported(page: Page) {
-  rows =
-    output_of("print b {page.number}").lines()[7..].map(row => row.words().list()[..4].join(" "))
-  expect rows == List.filled_by(page.lines.size, at => {
-    line = page.lines[at]
-    "{at + 1} {line.kind} {line.item} {line.condition}"
-  })
+  expect printed_trials("b", page.number).map(trial => trial.join(" "))
+    == List.filled_by(page.lines.size, at => {
+      line = page.lines[at]
+      "{at + 1} {line.kind} {line.item} {line.condition}"
+    })
 }
 
 fn expect_rules(pages: [Page], length: Int, forms: Int) {
@@ -875,8 +887,7 @@ fn expect_rules(pages: [Page], length: Int, forms: Int) {
       and page.blocks.all(block => block == block_for(pages, page, forms))
     if page.copy_of is some(original) { expect page.lines == pages[original - 1].lines }
     if page.blocks[0] is some(block) {
-      expect spread(pair_counts(pages.filter(other => other.blocks[0] == block), items, conditions))
-        == 0
+      expect spread(times_on(pages.filter(other => other.blocks[0] == block))) == 0
     }
   }
 
@@ -887,7 +898,7 @@ fn expect_rules(pages: [Page], length: Int, forms: Int) {
 
   status = output_of("status b")
   done = pages.filter(page => page.outcome == "done")
-  is_exact = not done.is_empty() and spread(pair_counts(done, items, conditions)) == 0
+  is_exact = not done.is_empty() and spread(times_on(done)) == 0
   expect status.contains("are in exact balance") == is_exact
   expect order.is_empty()
     or status.ends_with("order: {numbers.text(order.map(number => Positive(number)))}.\n")
@@ -899,9 +910,7 @@ test "whatever the commands, what's printed and exported agrees with a plain mod
   set_time_limit(120s)
   (length, forms) = each((2, 4), (3, 8), (4, 2))
   with_tool(() => {
-    lists = "[conditions]\nquiet\nrain\n[pictures]\na.jpg\nb.jpg\n[sounds]\nc.wav\nd.wav\n"
-    write_file("small.txt", "length: {length}\nstreak: 2\n{lists}")
-    _ = output_of("start b small.txt")
+    start_small_study(length, streak: 2)
 
     var pages = List<Page>()
     for action in [Action.plan(4)] + actions + [:plan_the_rest] {
@@ -968,13 +977,8 @@ fn try_makeup(model: Model) -> Int {
   new.size
 }
 
-fn times_each(model: Model, places: [Place]) -> List<Int> {
-  lines = places.map(place => model.line(place))
-  pair_counts(
-    [Page { number: 0, outcome: "", form: none, copy_of: none, lines }],
-    items,
-    conditions,
-  )
+fn times_at(model: Model, places: [Place]) -> List<Int> {
+  pair_counts(places.map(place => model.line(place)), items, conditions)
 }
 
 fn expect_exported_as_modeled(model: Model) {
@@ -990,10 +994,10 @@ fn expect_exported_as_modeled(model: Model) {
 
   // No lost trial is forgotten or counted twice.
   ordinary = model.pages.filter(page => page.outcome == "done" and page.form is not none)
-  expect times_each(
+  expect times_at(
     model,
     model.places().filter(place => model.use(place) == "counts") + model.owed(),
-  ) == pair_counts(ordinary, items, conditions)
+  ) == times_on(ordinary)
 }
 
 fn expect_status_as_modeled(model: Model) {
@@ -1014,14 +1018,14 @@ fn expect_status_as_modeled(model: Model) {
   blocks = model.places()
     .filter(place => model.block(place) is not none)
     .group_by(place => model.block(place) else 0)
-  for _, places in blocks { expect spread(times_each(model, places)) == 0 }
+  for _, places in blocks { expect spread(times_at(model, places)) == 0 }
   expect status.contains("\n{blocks.size} complete block")
 
   sessions = model.forms_behind() + model.makeups_due().size + try_makeup(model)
   expect status.contains(
     if sessions == 0 { "are in exact balance" } else { "needs {sessions} more" }
   )
-  counts = times_each(model, model.places().filter(place => model.use(place) == "counts"))
+  counts = times_at(model, model.places().filter(place => model.use(place) == "counts"))
   expect status.words()
     .list()
     .join(" ")
@@ -1034,9 +1038,8 @@ test "whatever is lost, kept, made up or unmarked, the program agrees with a pla
   (length, streak, forms) = each((2, 1, 4), (3, 2, 8), (4, 1, 2))
   seed = each(1..=6)
   with_tool(() => {
-    lists = "[conditions]\nquiet\nrain\n[pictures]\na.jpg\nb.jpg\n[sounds]\nc.wav\nd.wav\n"
-    write_file("small.txt", "length: {length}\nstreak: {streak}\n{lists}")
-    for command in ["start b small.txt", "plan b", "done b 1-{forms}"] { _ = output_of(command) }
+    start_small_study(length, streak)
+    for command in ["plan b", "done b 1-{forms}"] { _ = output_of(command) }
 
     var model = Model { pages: pages_in(output_of("export b")), forms }, rng = random.new(seed)
     for _ in 0..60 {
@@ -1108,9 +1111,7 @@ test "whatever the commands, warm-ups add their own rows and change nothing else
 
     exported = output_of("export warm").lines().map(row => row.split(',').list())
     for number in 1..=sheets {
-      expect output_of("print warm {number}")
-          .lines()[7..]
-          .map(row => row.words().list()[..4].join(" "))
+      expect printed_trials("warm", number).map(trial => trial.join(" "))
         == exported.filter(row => row[0] == "{number}").map(row => row[5..9].join(" "))
     }
   })

@@ -16,7 +16,7 @@ test "warm-ups take the conditions in turn from the first, even right up to the 
   expect conditions_before([0, 2, 1, 3], 0, streak: 2).is_empty()
 }
 
-test "they begin from the second if their last would make trial 1's run too long" {
+test "warm-ups begin from the second condition if their last would make trial 1's run too long" {
   expect conditions_before([0, 1, 2, 3], 3, streak: 1) == [1, 0, 1]
   expect conditions_before([0, 2, 1, 3], 1, streak: 2) == [1]
   expect conditions_before([1, 3, 0, 2], 2, streak: 2) == [1, 0]

@@ -1,9 +1,7 @@
+import ./samples { longest_run }
+
 fn conditions_of(shape: Shape, form: Size) -> List<Size> {
   shape.trials(form % shape.block_size()).map(trial => trial.condition)
-}
-
-fn longest_run(pattern: [Size]) -> Int {
-  pattern.chunks_by(condition => condition).map(run => run.size).max() else 0
 }
 
 test "a round fits its forms, keeps the streak, and has each condition once in each position" {

@@ -22,3 +22,7 @@ pub fn with_warm_ups(study: Study, count: Int) -> Study {
 }
 
 pub fn spread(counts: [Int]) -> Int { (counts.max() else 0) - (counts.min() else 0) }
+
+pub fn longest_run(conditions: [Int]) -> Int {
+  conditions.chunks_by(condition => condition).map(run => run.size).max() else 0
+}

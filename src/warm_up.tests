@@ -1,6 +1,6 @@
 import ./book { Sheet }
 import ./planner
-import ./samples { sample, with_warm_ups }
+import ./samples { longest_run, sample, with_warm_ups }
 
 // The warm-ups' conditions on a sheet of four items, where an item's condition is its parity.
 fn conditions_before(items: [Size], warm_ups: Int, streak: Int) -> List<Size> {
@@ -20,10 +20,6 @@ test "warm-ups begin from the second condition if their last would make trial 1'
   expect conditions_before([0, 1, 2, 3], 3, streak: 1) == [1, 0, 1]
   expect conditions_before([0, 2, 1, 3], 1, streak: 2) == [1]
   expect conditions_before([1, 3, 0, 2], 2, streak: 2) == [1, 0]
-}
-
-fn longest_run(conditions: [Int]) -> Int {
-  conditions.chunks_by(condition => condition).map(run => run.size).max() else 0
 }
 
 test "in every small design, a session keeps the streak, and its warm-ups move only if they must" {

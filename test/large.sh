@@ -3,6 +3,28 @@
 # exported trials. 1,000 items in 6 conditions, at 410 to a session, make a block of 600 sheets.
 set -eu
 
+# Checks that no sheet of an export repeats an item or breaks the streak. The second argument has
+# any further checks, in awk.
+check_export() {
+  awk -F, '
+    function fail(why) { print why; failed = 1; exit 1 }
+    NR == 1 { next }
+    seen[$1 "," $8]++ { fail("sheet " $1 " repeats " $8) }
+    { run = ($1 == sheet && $9 == condition) ? run + 1 : 1; sheet = $1; condition = $9 }
+    run > 2 { fail("sheet " $1 " breaks the streak") }
+    END { if (failed) exit 1 }
+  '"$2" "$1"
+}
+
+# Checks that block 1 has every item in every condition 41 times.
+exact_block='
+  $3 == 1 { pairs[$8 "," $9]++ }
+  END {
+    for (key in pairs) { if (pairs[key] != 41) fail(key " is out of balance"); count++ }
+    if (count != 6000) fail("some items are missing from a condition")
+  }
+'
+
 {
   printf 'length: 410\nstreak: 2\n[conditions]\n'
   seq -f 'condition %g' 6
@@ -24,20 +46,10 @@ cmp before.txt after.txt
 "$PROGRAM" status book.json | grep -qF 'are in exact balance'
 "$PROGRAM" export book.json > trials.csv
 
-awk -F, '
-  function fail(why) { print why; failed = 1; exit 1 }
-  NR == 1 { next }
-  seen[$1 "," $8]++ { fail("sheet " $1 " repeats " $8) }
-  { run = ($1 == sheet && $9 == condition) ? run + 1 : 1; sheet = $1; condition = $9 }
-  run > 2 { fail("sheet " $1 " breaks the streak") }
-  $3 == 1 { pairs[$8 "," $9]++; positions[$6 "," $9]++ }
-  END {
-    if (failed) exit 1
-    for (key in pairs) { if (pairs[key] != 41) fail(key " is out of balance"); count++ }
-    if (count != 6000) fail("some items are missing from a condition")
-    for (key in positions) if (positions[key] != 100) fail(key " is out of balance")
-  }
-' trials.csv
+check_export trials.csv "$exact_block"'
+  $3 == 1 { positions[$6 "," $9]++ }
+  END { for (key in positions) if (positions[key] != 100) fail(key " is out of balance") }
+'
 
 # Every thirtieth sheet loses most of its trials, and ten lose all that they have in one condition.
 awk -F, '
@@ -51,23 +63,14 @@ new=$("$PROGRAM" makeup book.json | sed -n 's/^New: \(.*\)\.$/\1/p')
 "$PROGRAM" status book.json | grep -qF 'are in exact balance'
 "$PROGRAM" export book.json > trials.csv
 
-awk -F, '
-  function fail(why) { print why; failed = 1; exit 1 }
-  NR == 1 { next }
-  seen[$1 "," $8]++ { fail("sheet " $1 " repeats " $8) }
-  { run = ($1 == sheet && $9 == condition) ? run + 1 : 1; sheet = $1; condition = $9 }
-  run > 2 { fail("sheet " $1 " breaks the streak") }
-  $3 == 1 { pairs[$8 "," $9]++ }
+check_export trials.csv "$exact_block"'
   $10 == "lost" { lost++; if (++by_item[$8] > most) most = by_item[$8] }
   $4 == "" && $6 == 1 { makeups++ }
   END {
-    if (failed) exit 1
-    for (key in pairs) { if (pairs[key] != 41) fail(key " is out of balance"); count++ }
-    if (count != 6000) fail("some items are missing from a condition")
     if (lost < 8000) fail("too few trials were lost")
     if (makeups > most && (makeups - 1) * 410 >= lost) fail("fewer make-up sheets would do")
   }
-' trials.csv
+'
 
 # The same design with 50 warm-ups has the same numbered trials, and whole sessions keep the rules.
 {
@@ -84,15 +87,7 @@ awk -F, 'NR > 1 && $1 <= 600 { print $1, $6, $8, $9 }' trials.csv > before.txt
 awk -F, 'NR > 1 && $6 !~ /^W/ { print $1, $6, $8, $9 }' warm.csv > after.txt
 cmp before.txt after.txt
 
-awk -F, '
-  function fail(why) { print why; failed = 1; exit 1 }
-  NR == 1 { next }
-  seen[$1 "," $8]++ { fail("sheet " $1 " repeats " $8) }
-  { run = ($1 == sheet && $9 == condition) ? run + 1 : 1; sheet = $1; condition = $9 }
-  run > 2 { fail("sheet " $1 " breaks the streak") }
+check_export warm.csv '
   $6 == "W1" && $9 != "condition 1" { moved++ }
-  END {
-    if (failed) exit 1
-    if (!moved) fail("no sheet came near the streak, so this shows too little")
-  }
-' warm.csv
+  END { if (!moved) fail("no sheet came near the streak, so this shows too little") }
+'

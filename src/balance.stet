@@ -59,6 +59,17 @@ pub fn is_complete(block: [Positive], counted: Counted) -> Bool {
   block.all(number => counted[number - 1].all(spot => spot is not none))
 }
 
+// For each sheet, the number of the complete block that it's in, if there is one.
+pub fn complete_block_of_each_sheet(book: Book, counted: Counted) -> List<Positive?> {
+  var blocks: List<Positive?> = List.filled(book.sheets.size, none)
+  for at, block in numbered_blocks(book) {
+    if not is_complete(block, counted) { continue }
+    for number in block { blocks[number - 1] = at + 1 }
+  }
+
+  blocks
+}
+
 // How often a trial comes on the sheets with these numbers.
 pub spec fn times_on(book: Book, numbers: [Positive], trial: Trial) -> Int {
   numbers.sum(number => if book.sheets.get(number - 1) is some(sheet) {

@@ -310,6 +310,11 @@ pub fn Book.mark_trials(edit self, number: Positive, trials: [Positive], mark: T
 
 pub fn Book.trial_at(self, spot: Spot) -> Trial { @sheets[spot.sheet - 1].trials[spot.trial - 1] }
 
+// The trial that this one stands in for, if it's a stand-in.
+pub fn Book.original_of(self, spot: Spot) -> Spot? {
+  try @sheets[spot.sheet - 1].stands_for.get(spot.trial - 1)
+}
+
 pub fn Book.numbers_with(self, outcome: Outcome) -> List<Positive> {
   claim every number in result {
     number <= @sheets.size and @sheets[number - 1].outcome == outcome

@@ -2,73 +2,77 @@
 import csv
 import ./balance
 import ./book { Book, Sheet, Spot }
-import ./ledger
+import ./ledger { Use }
+import ./session { Line }
 import ./study { Positive }
-import ./warm_up
+
+// These names are the header, in this order.
+type Column =
+  | sheet
+  | outcome
+  | block
+  | form
+  | copy_of
+  | trial
+  | kind
+  | item
+  | condition
+  | use
+  | for_sheet
+  | for_trial
+
+// One row is filled in again and again, so that a sheet's own cells are only worked out once.
+type Row { cells: List<Text> }
 
 pub fn trials_as_csv(book: Book) -> Text {
   counted = ledger.counted(book)
-  var blocks: List<Text> = List.filled(book.sheets.size, "")
-  for at, numbers in balance.numbered_blocks(book) {
-    if not balance.is_complete(numbers, counted) { continue }
-    for number in numbers { blocks[number - 1] = "{at + 1}" }
-  }
+  blocks = balance.complete_block_of_each_sheet(book, counted)
 
   // A writer for spreadsheets would alter a condition such as "+6 dB", or a file's name.
   var writer = csv.Writer.for_programs(',', line_ending: :lf)
-  writer.write_row([
-    "sheet", "outcome", "block", "form", "copy_of", "trial", "kind", "item", "condition", "use",
-    "for_sheet", "for_trial",
-  ])
-  for index, sheet in book.sheets {
-    copy_of = if sheet.copy_of is some(original) { "{original}" } else { "" }
-    form = if sheet.form is some(form) { "{form + 1}" } else { "" }
-    for at, trial in warm_up.trials(book, index + 1) {
-      item = book.study.warm_ups[trial.item]
-      writer.write_row([
-        "{index + 1}",
-        sheet.outcome.name,
-        "",
-        form,
-        copy_of,
-        "W{at + 1}",
-        item.kind.name,
-        item.name,
-        book.study.conditions[trial.condition],
-        if sheet.outcome is :done { "spare" } else { "" },
-        "",
-        "",
-      ])
-    }
+  var row = Row { cells: Column.all.map(column => "{column.name}") }
+  writer.write_row(row.cells)
+  for at, sheet in book.sheets {
+    number = at + 1
+    row.describe_sheet(number, sheet)
+    for line in session.lines(book, number) {
+      use = ledger.use_of(book, counted, number, line.spot)
+      original = if line.spot is some(spot) { book.original_of(spot) } else { none }
 
-    for at, trial in sheet.trials {
-      item = book.study.items[trial.item]
-      spot = Spot { sheet: index + 1, trial: at + 1 }
-      stood_for = sheet.stands_for.get(at) else none
-      original = stood_for else spot
-      counts =
-        counted[original.sheet - 1].get(original.trial - 1) is some(some(chosen)) and chosen == spot
-      writer.write_row([
-        "{index + 1}",
-        sheet.outcome.name,
-        if counts { blocks[original.sheet - 1] } else { "" },
-        form,
-        copy_of,
-        "{at + 1}",
-        item.kind.name,
-        item.name,
-        book.study.conditions[trial.condition],
-        use_of(sheet, spot.trial, counts),
-        if stood_for is none { "" } else { "{original.sheet}" },
-        if stood_for is none { "" } else { "{original.trial}" },
-      ])
+      // A stand-in takes its original's block.
+      block = if use == :counts { blocks[(original?.sheet else number) - 1] } else { none }
+      row.describe_trial(line, use, block, original)
+      writer.write_row(row.cells)
     }
   }
 
   writer.take_text()
 }
 
-fn use_of(sheet: Sheet, trial: Positive, counts: Bool) -> Text {
-  if sheet.outcome is not :done { return "" }
-  if counts { "counts" } else if sheet.lost.has(trial) { "lost" } else { "spare" }
+fn Row.describe_sheet(edit self, number: Positive, sheet: Sheet) {
+  @set_number(:sheet, number)
+  @set(:outcome, sheet.outcome.name)
+  @set_number(:form, sheet.form.map(form => form + 1))
+  @set_number(:copy_of, sheet.copy_of)
+}
+
+fn Row.describe_trial(edit self, line: Line, use: Use?, block: Positive?, original: Spot?) {
+  @set_number(:block, block)
+  @set(:trial, line.label)
+  @set(:kind, line.item.kind.name)
+  @set(:item, line.item.name)
+  @set(:condition, line.condition)
+  @set(:use, use?.name else "")
+  @set_number(:for_sheet, original?.sheet)
+  @set_number(:for_trial, original?.trial)
+}
+
+fn Row.set(edit self, column: Column, text: Str) {
+  edit cell = @cells[Int(column)]
+  cell.clear()
+  cell.add(text)
+}
+
+fn Row.set_number(edit self, column: Column, number: Positive?) {
+  @cells[Int(column)] = if number is some(given) { "{given}" } else { "" }
 }

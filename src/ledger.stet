@@ -132,6 +132,22 @@ pub fn counted(book: Book) -> Counted {
   })
 }
 
+// What a trial of a done sheet is good for.
+pub type Use = counts | lost | spare
+
+// Returns none if the sheet isn't done. A trial with no spot is one of its warm-ups.
+pub fn use_of(book: Book, counted: Counted, number: Positive, trial: Spot?) -> Use? {
+  sheet = book.sheets[number - 1]
+  if sheet.outcome is not :done { return none }
+  spot = trial else return :spare
+  original = book.original_of(spot) else spot
+  if counted[original.sheet - 1].get(original.trial - 1) is some(some(chosen)) and chosen == spot {
+    return :counts
+  }
+
+  if sheet.lost.has(spot.trial) { :lost } else { :spare }
+}
+
 pub fn owed(book: Book) -> List<Spot> {
   claim every spot: Spot { result.has(spot) == is_owed(book, spot) }
   claim result.all_distinct(spot => spot)

@@ -1,8 +1,10 @@
 // Lays out sheets to print and take to the field.
 import unicode
 import ./book { Book }
-import ./study { Item, Positive }
-import ./warm_up
+import ./session
+import ./study { Positive }
+
+const response_blank = "____________________"
 
 // A form feed starts each sheet on a new page.
 pub fn sheets(book: Book, numbers: [Positive]) -> Text {
@@ -25,13 +27,8 @@ fn page(book: Book, number: Positive) -> Text {
   }
 
   var rows: List<List<Text>> = [["#", "Kind", "Item", "Condition", "Response"]]
-  study = book.study
-  for at, trial in warm_up.trials(book, number) {
-    rows.push(row("W{at + 1}", study.warm_ups[trial.item], study.conditions[trial.condition]))
-  }
-
-  for at, trial in sheet.trials {
-    rows.push(row("{at + 1}", study.items[trial.item], study.conditions[trial.condition]))
+  for line in session.lines(book, number) {
+    rows.push([line.label, line.item.kind.name, line.item.name, line.condition, response_blank])
   }
 
   """
@@ -43,8 +40,4 @@ fn page(book: Book, number: Positive) -> Text {
 
     {unicode.format_table(rows, [:right])}
     """
-}
-
-fn row(label: Str, item: Item, condition: Str) -> List<Text> {
-  [label, item.kind.name, item.name, condition, "____________________"]
 }

@@ -1,6 +1,20 @@
 // Why the number of completed sheets of each form decides how often each trial has been run.
 part of balance
 
+proof fn times_follow_forms(book: Book, numbers: [Positive], forms: Positive, trial: Trial) {
+  require every at, number in numbers {
+    book.is_marked(number, :done) and book.has_form(number, at % forms)
+  }
+
+  decreases numbers.size
+  claim times_on(book, numbers, trial)
+    == Shape.of(book.study).times_in_turn(forms, numbers.size, trial)
+
+  if numbers.size > 0 {
+    times_follow_forms(book, numbers[..numbers.size - 1], forms, trial)
+  }
+}
+
 // How many forms at the start, among the first `end`, have been done more often than the last form.
 spec fn forms_ahead(book: Book, end: Int) -> Int {
   decreases end

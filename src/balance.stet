@@ -82,42 +82,50 @@ pub fn sessions_to_balance(book: Book) -> Int {
   ordinary + makeup.sessions_needed(book)
 }
 
-// These are counted from the trials themselves, so they don't take the forms' balance on trust. The
-// first three are of the trials that count, and the others of the done ordinary sheets, whole.
-pub data Counts {
+// How often things come among the trials that count. Like the order effects below, these are
+// counted from the trials themselves, so they don't take the forms' balance on trust.
+pub data Coverage {
   pairs: List<Int>,  // of each item in each condition
   items: List<Int>,
   conditions: List<Int>,
-  positions: List<Int>,       // of each condition in each position
-  steps: List<Int>,           // of each condition straight after each different one
-  mean_positions: List<F64>,  // of each item that has appeared, where the first trial is 1
 }
 
-pub fn counts(book: Book) -> Counts {
+pub fn coverage(book: Book, counted: Counted) -> Coverage {
   shape = Shape.of(book.study)
-  width = shape.conditions
-  var pairs = List.filled(shape.items * width, 0), positions = List.filled(shape.length * width, 0)
-  var items = List.filled(shape.items, 0), position_sums = List.filled(shape.items, 0)
-  var conditions = List.filled(width, 0), steps = List.filled(width * width, 0)
-  for row in ledger.counted(book) {
+  var pairs = List.filled(shape.items * shape.conditions, 0)
+  var items = List.filled(shape.items, 0), conditions = List.filled(shape.conditions, 0)
+  for row in counted {
     for spot in row {
       trial = book.trial_at(spot else continue)
-      pairs[trial.item * width + trial.condition] += 1
+      pairs[trial.item * shape.conditions + trial.condition] += 1
       items[trial.item] += 1
       conditions[trial.condition] += 1
     }
   }
 
-  var appearances = List.filled(shape.items, 0)
-  for number in book.numbers_with(:done) {
-    if book.sheets[number - 1].is_makeup() { continue }
-    trials = book.sheets[number - 1].trials
-    for at, trial in trials {
+  Coverage { pairs, items, conditions }
+}
+
+// Where things came on the done ordinary sheets, taken whole, with their lost trials.
+pub data OrderEffects {
+  positions: List<Int>,       // the count of each condition in each position
+  steps: List<Int>,           // the count of each condition straight after each different one
+  mean_positions: List<F64>,  // of each item that has appeared, where the first trial is 1
+}
+
+pub fn order_effects(book: Book) -> OrderEffects {
+  shape = Shape.of(book.study)
+  width = shape.conditions
+  var positions = List.filled(shape.length * width, 0), steps = List.filled(width * width, 0)
+  var appearances = List.filled(shape.items, 0), position_sums = List.filled(shape.items, 0)
+  for sheet in book.sheets {
+    if sheet.outcome is not :done or sheet.is_makeup() { continue }
+    for at, trial in sheet.trials {
       appearances[trial.item] += 1
       positions[at * width + trial.condition] += 1
       position_sums[trial.item] += at + 1
       if at > 0 {
-        steps[trials[at - 1].condition * width + trial.condition] += 1
+        steps[sheet.trials[at - 1].condition * width + trial.condition] += 1
       }
     }
   }
@@ -131,5 +139,5 @@ pub fn counts(book: Book) -> Counts {
     if count > 0 { mean_positions.push(F64(position_sums[item]) / F64(count)) }
   }
 
-  Counts { pairs, items, conditions, positions, steps: changes, mean_positions }
+  OrderEffects { positions, steps: changes, mean_positions }
 }

@@ -22,12 +22,8 @@ test "only completed sheets are counted" {
   second = [Trial { item: 2, condition: 0 }, Trial { item: 0, condition: 1 }]
   _ = book.add(Sheet { form: 0, outcome: :done, trials: first })
   _ = book.add(Sheet { form: 1, outcome: each(:waiting, :spoiled), trials: second })
-  expect counts(book) == Counts {
-    pairs: [1, 0, 0, 1, 0, 0],
-    items: [1, 1, 0],
-    conditions: [1, 1],
-    positions: [0, 1, 1, 0],
-    steps: [0, 1],
-    mean_positions: [2.0, 1.0],
-  }
+  expect coverage(book, ledger.counted(book))
+    == Coverage { pairs: [1, 0, 0, 1, 0, 0], items: [1, 1, 0], conditions: [1, 1] }
+  expect order_effects(book)
+    == OrderEffects { positions: [0, 1, 1, 0], steps: [0, 1], mean_positions: [2.0, 1.0] }
 }

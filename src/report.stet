@@ -116,21 +116,22 @@ fn balance_so_far(book: Book) -> Text {
     "Exact balance needs {counted(missing, "more session")}."
   }
 
-  counts = balance.counts(book)
+  coverage = balance.coverage(book, trials)
+  order = balance.order_effects(book)
   var rows: List<List<Text>> = [["In the sessions that are done", "least", "most"]]
   for (label, values) in [
-    ("an item in a condition", counts.pairs),
-    ("an item", counts.items),
-    ("a condition", counts.conditions),
-    ("a condition in a position", counts.positions),
-    ("a condition after a different one", counts.steps),
+    ("an item in a condition", coverage.pairs),
+    ("an item", coverage.items),
+    ("a condition", coverage.conditions),
+    ("a condition in a position", order.positions),
+    ("a condition after a different one", order.steps),
   ] {
     if (values.min(), values.max()) is (some(least), some(most)) {
       rows.push(["  {label}", "{least}", "{most}"])
     }
   }
 
-  means = counts.mean_positions
+  means = order.mean_positions
   if (means.min_by(mean => mean), means.max_by(mean => mean)) is (some(least), some(most)) {
     rows.push(["  an item's mean position", least.to_fixed(1), most.to_fixed(1)])
   }

@@ -51,13 +51,6 @@ pub spec fn Shape.can_be_exact(self, sheets: Int) -> Bool {
 // How often a block has each item in each condition.
 pub fn Shape.times_per_block(self) -> Int { @length / @pairs().gcd(@length) }
 
-// How many other conditions each one ever shares a form with. A form's conditions are neighbors,
-// and it starts at a multiple of the gcd. So in a short session, those that are far apart never
-// meet.
-pub fn Shape.conditions_met(self) -> Int {
-  min(2 * @length - @conditions.gcd(@length), @conditions) - 1
-}
-
 // After this many steps, the items and the conditions both start again.
 fn Shape.cycle(self) -> Int { @items * (@conditions / @items.gcd(@conditions)) }
 

@@ -2,6 +2,7 @@
 //
 // The weights were found by trial, and dealer.tests holds them to the balance that's promised.
 import ./forms { Shape }
+import ./steps { StepNumbers }
 import ./study { Trial }
 import ./tally { Tally }
 
@@ -9,7 +10,7 @@ const quarters = 4
 
 pub type Leanings {
   shape: Shape,
-  conditions_met: Size,
+  step_numbers: StepNumbers,
   item_lateness: Tally,  // the sum of each item's `lateness`
   pair_lateness: Tally,  // the same for each item in each condition
   visits: Tally,         // how often each item came in each quarter of a session
@@ -36,15 +37,15 @@ fn Weights.of(shape: Shape) -> Weights {
 }
 
 pub fn Leanings.new(shape: Shape) -> Leanings {
-  conditions_met = shape.conditions_met()
+  step_numbers = StepNumbers.new(shape)
   Leanings {
     shape,
-    conditions_met,
+    step_numbers,
     item_lateness: Tally.new(1, shape.items),
     pair_lateness: Tally.new(1, shape.items * shape.conditions),
     visits: Tally.new(quarters, shape.items),
     follows: Tally.new(shape.items, shape.conditions),
-    steps: Tally.new(1, shape.conditions * conditions_met),
+    steps: Tally.new(1, step_numbers.count()),
     weights: Weights.of(shape),
   }
 }
@@ -114,7 +115,9 @@ fn Leanings.count(edit self, trials: [Trial], from: Int, to: Int, sign: Int) {
 
     before = trials[at - 1].condition
     @follows.add(trial.item, before, sign)
-    if before != trial.condition { @steps.add(0, @step_index(before, trial.condition), sign) }
+    if before != trial.condition {
+      @steps.add(0, @step_numbers.of(before, trial.condition), sign)
+    }
   }
 }
 
@@ -125,14 +128,4 @@ fn Leanings.quarter(self, at: Int) -> Int { at * quarters / @shape.length }
 
 fn Leanings.pair_index(self, trial: Trial) -> Int {
   trial.item * @shape.conditions + trial.condition
-}
-
-// Repeats have no place in `steps`: fixing their number would let a volunteer guess what's next.
-// Nor do conditions that never meet: steps don't give way, so they may only count what can even
-// out.
-fn Leanings.step_index(self, from: Size, to: Size) -> Int {
-  // Each row has the conditions that are just ahead of its own, and then those just behind it.
-  ahead = if to > from { to - from } else { to - from + @shape.conditions }
-  behind = @shape.conditions - ahead
-  from * @conditions_met + if ahead < @shape.length { ahead - 1 } else { @conditions_met - behind }
 }

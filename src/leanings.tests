@@ -42,23 +42,3 @@ test "what an item follows pulls no harder once it's far off" {
   expect pulls[0] < pulls[1]
   expect pulls[1] == pulls[2]
 }
-
-test "steps has one count for each two conditions that share a form, and no other" {
-  conditions = each(1..=16)
-  for length in 1..=18 {
-    each_shape = Shape { items: 18, conditions, length }
-    var pairs = Set<(Size, Size)>()
-    for form in 0..each_shape.block_size() {
-      trials = each_shape.trials(form)
-      for a in trials {
-        for b in trials {
-          if a.condition != b.condition { pairs.add((a.condition, b.condition)) }
-        }
-      }
-    }
-
-    leanings = Leanings.new(each_shape)
-    expect pairs.keys().map(((from, to)) => leanings.step_index(from, to)).sorted()
-      == List.filled_by(conditions * leanings.conditions_met, at => Int(at))
-  }
-}

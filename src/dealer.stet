@@ -19,10 +19,10 @@ type Round = List<List<Trial>>
 pub type Dealer {
   shape: Shape,
   seed: Int,
-  settled: Size = 0,  // the sheets of the finished rounds, which are all that the next two count
-  patterns: Patterns,
-  leanings: Leanings,
-  begun: Round = [],       // the sheets since then
+  settled: Size = 0,       // how many sheets the finished rounds have
+  patterns: Patterns,      // counts only the settled sheets
+  leanings: Leanings,      // the same, except while a round is being planned
+  begun: Round = [],       // the sheets after those, of the round that isn't finished
   planned: Round? = none,  // the whole of this round, once it's been needed
 }
 
@@ -166,7 +166,7 @@ fn Dealer.try_exchange(edit self, edit round: Round, edit rng: random.Rng) {
   before = @leanings.score()
   for sheet in chain { @leanings.swap(edit round[sheet], a, b) }
   is_kept = @leanings.score() <= before
-    and chain.all(sheet => @patterns.keeps_streak(round[sheet], a, b, trial => trial.condition))
+    and chain.all(sheet => @patterns.swap_kept_streak(round[sheet], a, b, trial => trial.condition))
   if is_kept { return }
   for sheet in chain { @leanings.swap(edit round[sheet], a, b) }
 }

@@ -8,6 +8,20 @@ import ./tally { Tally }
 
 const quarters = 4
 
+// An item's lateness as a whole counts for more than its lateness within one condition, by a factor
+// that grows with the session. A longer one leaves room for that beside the other effects.
+const item_factor_per_trial = 2.0
+const max_item_factor = 128.0
+
+// If a session can't have every condition, an item's place all but decides what it follows. Then
+// what it follows counts for much less, so that it doesn't push items early or late.
+const follows_weight = 5.0
+const follows_weight_in_short_sessions = 0.5
+
+// An effect that gives way pulls no harder once its tally's typical excess is past one of these.
+const lateness_limit_per_trial = 8.0
+const count_limit = 15.0
+
 pub type Leanings {
   shape: Shape,
   step_numbers: StepNumbers,
@@ -22,49 +36,50 @@ pub type Leanings {
 // What each tally's unevenness counts for.
 data Weights { item_lateness: F64, pair_lateness: F64, visits: F64, follows: F64, steps: F64 }
 
-fn Weights.of(shape: Shape) -> Weights {
+// In some designs not every effect can even out. One that keeps growing would pull ever harder, and
+// unbalance the rest. So the three whose tallies are passed here give way: an item's lateness
+// within each condition and its visits to each quarter, which aren't promised, and what an item
+// follows. An item's lateness as a whole and the steps never do.
+fn Weights.of(shape: Shape, pair_lateness: Tally, visits: Tally, follows: Tally) -> Weights {
   length = F64(shape.length)
+  is_short = shape.length < shape.conditions
+  full_follows = if is_short { follows_weight_in_short_sessions } else { follows_weight }
   Weights {
-    // Lateness grows with the length, which these two divide out. The item as a whole counts for
-    // more, and more still in a longer session, where that leaves room for the other effects.
-    item_lateness: min(2.0 * length, 128.0) / (length * length),
-    pair_lateness: 1.0 / (length * length),
-    visits: 1.0,
-    // If a session can't have every condition, an item's place all but decides what it follows.
-    follows: if shape.length < shape.conditions { 0.5 } else { 5.0 },
+    // Lateness grows with the length, which these two divide out.
+    item_lateness: min(item_factor_per_trial * length, max_item_factor) / (length * length),
+    pair_lateness: 1.0 / (length * length)
+      * easing(pair_lateness, lateness_limit_per_trial * length),
+    visits: easing(visits, count_limit),
+    follows: full_follows * easing(follows, count_limit),
     steps: length * length / 4.0,
   }
 }
 
+// This is 1 until a tally's typical excess is past the limit, and then shrinks as that grows.
+fn easing(tally: Tally, limit: F64) -> F64 { limit / max(tally.variance().sqrt(), limit) }
+
 pub fn Leanings.new(shape: Shape) -> Leanings {
   step_numbers = StepNumbers.new(shape)
+  pair_lateness = Tally.new(1, shape.items * shape.conditions)
+  visits = Tally.new(quarters, shape.items)
+  follows = Tally.new(shape.items, shape.conditions)
+  weights = Weights.of(shape, pair_lateness, visits, follows)
   Leanings {
     shape,
     step_numbers,
     item_lateness: Tally.new(1, shape.items),
-    pair_lateness: Tally.new(1, shape.items * shape.conditions),
-    visits: Tally.new(quarters, shape.items),
-    follows: Tally.new(shape.items, shape.conditions),
+    pair_lateness,
+    visits,
+    follows,
     steps: Tally.new(1, step_numbers.count()),
-    weights: Weights.of(shape),
+    weights,
   }
 }
 
-// In some designs not every effect can even out. One that keeps growing would pull ever harder, and
-// unbalance the rest. So these three give way: an item's lateness within each condition and its
-// visits to each quarter, which aren't promised, and what an item follows.
+// Brings the weights up to date. They stay fixed between calls, so that scores can be compared.
 pub fn Leanings.reweigh(edit self) {
-  full = Weights.of(@shape)
-  @weights = Weights {
-    ..full,
-    pair_lateness: full.pair_lateness * easing(@pair_lateness, 8.0 * F64(@shape.length)),
-    visits: full.visits * easing(@visits, 15.0),
-    follows: full.follows * easing(@follows, 15.0),
-  }
+  @weights = Weights.of(@shape, @pair_lateness, @visits, @follows)
 }
-
-// Once a tally's typical excess is past the limit, this keeps its pull from growing any more.
-fn easing(tally: Tally, limit: F64) -> F64 { limit / max(tally.variance().sqrt(), limit) }
 
 // All of the effects as one number, where lower is more even.
 pub fn Leanings.score(self) -> F64 {

@@ -83,7 +83,7 @@ pub fn Patterns.fresh(self, take start: List<Size>, edit rng: random.Rng) -> Lis
 fn Patterns.try_swap(self, edit pattern: List<Size>, a: Int, b: Int) -> Bool {
   if pattern[a] == pattern[b] { return false }
   pattern.swap(a, b)
-  if @keeps_streak(pattern, a, b, condition => condition) { return true }
+  if @swap_kept_streak(pattern, a, b, condition => condition) { return true }
   pattern.swap(a, b)
   false
 }
@@ -121,8 +121,9 @@ fn Patterns.count_step(self, edit distances: List<Int>, pattern: [Size], at: Int
   }
 }
 
-// Whether a sheet is still within the streak, now that these two trials have been swapped.
-pub fn Patterns.keeps_streak<T>(
+// Whether a sheet that was within the streak still is, now that these two trials have been swapped.
+// It only looks at the runs that they're in.
+pub fn Patterns.swap_kept_streak<T>(
   self,
   trials: [T],
   a: Int,

@@ -72,15 +72,24 @@ fn change_book(file: cli.File, change: pure fn(edit Book) -> Text fails Refusal)
   output
 }
 
-fn sheet_numbers(book: Book, words: [Text]) -> List<Positive> {
-  numbers.parse(words, book.sheets.size) catch problem {
+// Reads the numbers of some `noun`s, of which their `holder` has `highest`.
+fn read_numbers(words: [Text], noun: Str, holder: Str, highest: Size) -> List<Positive> {
+  numbers.parse(words, highest) catch problem {
     fail Refusal {
       message: match problem {
-        :not_a_number(word) => "expected a sheet's number or a range such as 3-6, not \"{word}\""
-        :out_of_range(number) => "there's no sheet {number}: the book has {book.sheets.size}"
+        :not_a_number(word) => "expected a {noun}'s number or a range such as 3-6, not \"{word}\""
+        :out_of_range(number) => "there's no {noun} {number}: {holder} has {highest}"
       },
     }
   }
+}
+
+fn sheet_numbers(book: Book, words: [Text]) -> List<Positive> {
+  read_numbers(words, "sheet", "the book", book.sheets.size)
+}
+
+fn trial_numbers(book: Book, words: [Text]) -> List<Positive> {
+  read_numbers(words, "trial", "a sheet", book.study.length)
 }
 
 fn one_sheet(book: Book, word: Text) -> Positive {
@@ -89,17 +98,6 @@ fn one_sheet(book: Book, word: Text) -> Positive {
   }
 
   sheet_numbers(book, [word])[0]
-}
-
-fn trial_numbers(book: Book, words: [Text]) -> List<Positive> {
-  numbers.parse(words, book.study.length) catch problem {
-    fail Refusal {
-      message: match problem {
-        :not_a_number(word) => "expected a trial's number or a range such as 3-6, not \"{word}\""
-        :out_of_range(number) => "there's no trial {number}: a sheet has {book.study.length}"
-      },
-    }
-  }
 }
 
 fn start(file: cli.File, design_file: cli.File) -> Text {

@@ -8,25 +8,26 @@ import ./numbers
 import ./planner
 import ./study { Positive, Study }
 
-fn counted(count: Int, noun: Str) -> Text { count.with_noun(noun, "{noun}s") }
+// As in "1 sheet" or "3 sheets".
+fn quantity(count: Int, noun: Str) -> Text { count.with_noun(noun, "{noun}s") }
 
 fn lines(texts: [Text]) -> Text { texts.map(text => "{text}\n").join("") }
 
 pub fn summary(study: Study) -> Text {
   shape = Shape.of(study)
   pictures = study.items.count(item => item.kind is :picture)
-  items = "{counted(pictures, "picture")} and {counted(shape.items - pictures, "sound")}"
-  block = counted(shape.block_size(), "sheet")
-  times = counted(shape.times_per_block(), "time")
+  items = "{quantity(pictures, "picture")} and {quantity(shape.items - pictures, "sound")}"
+  block = quantity(shape.block_size(), "sheet")
+  times = quantity(shape.times_per_block(), "time")
   tips = shape.better_lengths().map(
-    other => "With length: {other.length}, a block would be only {counted(other.block_size(), "sheet")}."
+    other => "With length: {other.length}, a block would be only {quantity(other.block_size(), "sheet")}."
   )
   var texts: List<Text> = [
-    "{study.title}: {items} in {counted(shape.conditions, "condition")}.",
-    "A session has {counted(study.length, "trial")}, and the longest streak is {study.streak}.",
+    "{study.title}: {items} in {quantity(shape.conditions, "condition")}.",
+    "A session has {quantity(study.length, "trial")}, and the longest streak is {study.streak}.",
   ]
   if not study.warm_ups.is_empty() {
-    texts.push("It begins with {counted(study.warm_ups.size, "warm-up trial")} as well.")
+    texts.push("It begins with {quantity(study.warm_ups.size, "warm-up trial")} as well.")
   }
 
   texts.push("A block is {block}, and has every item in every condition {times}.")
@@ -47,29 +48,31 @@ pub fn added(book: Book, had: Size) -> Text {
   lines([headline]) + lines(texts) + reminder(book) + what_next(book)
 }
 
-// Says what marking these sheets will change. A repeated mark is pointed out, since it may mean
-// that a number was mistyped, or that a sheet was run twice.
+// Says what marking these sheets will change.
 pub fn marking(book: Book, chosen: [Positive], outcome: Outcome) -> Text {
-  changed = chosen.filter(number => book.sheets[number - 1].outcome != outcome)
-  same = chosen.filter(number => book.sheets[number - 1].outcome == outcome)
-  var text = listed("Now {outcome.name}", changed) + listed("Already {outcome.name}", same)
-
-  // A sheet keeps its lost marks only while it's done, and nothing else records which they were.
-  if outcome is :done { return text }
-  for number in changed.sorted() {
-    text += listed("No longer lost on sheet {number}", book.sheets[number - 1].lost)
-  }
-
-  text
+  marks = now_or_already(outcome.name, chosen, number => book.sheets[number - 1].outcome == outcome)
+  if outcome is :done { marks } else { marks + lost_marks_cleared(book, chosen) }
 }
 
-// The same for some trials of one sheet.
+// A sheet keeps its lost marks only while it's done, and nothing else records which they were.
+fn lost_marks_cleared(book: Book, chosen: [Positive]) -> Text {
+  chosen.sorted()
+    .map(number => listed("No longer lost on sheet {number}", book.sheets[number - 1].lost))
+    .join("")
+}
+
+// Says what marking these trials of one sheet will change.
 pub fn trial_marking(book: Book, number: Positive, chosen: [Positive], mark: TrialMark) -> Text {
   lost = book.sheets[number - 1].lost
-  changed = chosen.filter(trial => lost.has(trial) != (mark is :lost))
-  same = chosen.filter(trial => lost.has(trial) == (mark is :lost))
-  listed("Now {mark.name} on sheet {number}", changed)
-    + listed("Already {mark.name} on sheet {number}", same)
+  label = "{mark.name} on sheet {number}"
+  now_or_already(label, chosen, trial => lost.has(trial) == (mark is :lost))
+}
+
+// A repeated mark is pointed out, since it may mean that a number was mistyped, or that a sheet was
+// run twice.
+fn now_or_already(label: Str, chosen: [Positive], has_mark: fn(Positive) -> Bool) -> Text {
+  listed("Now {label}", chosen.filter(number => not has_mark(number)))
+    + listed("Already {label}", chosen.filter(number => has_mark(number)))
 }
 
 // A line of sheet or trial numbers, or nothing if there are none.
@@ -105,18 +108,18 @@ pub fn status(book: Book) -> Text {
 }
 
 fn balance_so_far(book: Book) -> Text {
-  trials = ledger.counted(book)
-  complete = balance.numbered_blocks(book).count(block => balance.is_complete(block, trials))
-  blocks = counted(complete, "complete block")
-  size = counted(Shape.of(book.study).block_size(), "sheet")
+  counted = ledger.counted(book)
+  complete = balance.numbered_blocks(book).count(block => balance.is_complete(block, counted))
+  blocks = quantity(complete, "complete block")
+  size = quantity(Shape.of(book.study).block_size(), "sheet")
   missing = balance.sessions_to_balance(book)
   verdict = if missing == 0 {
     "Items and conditions are in exact balance."
   } else {
-    "Exact balance needs {counted(missing, "more session")}."
+    "Exact balance needs {quantity(missing, "more session")}."
   }
 
-  coverage = balance.coverage(book, trials)
+  coverage = balance.coverage(book, counted)
   order = balance.order_effects(book)
   var rows: List<List<Text>> = [["In the sessions that are done", "least", "most"]]
   for (label, values) in [

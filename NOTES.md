@@ -20,8 +20,7 @@ There are none.
 8. No lost trial is forgotten or counted twice. `status` never reports exact balance while one is owed.
 9. A warm-up trial never counts, and never changes a sheet's numbered trials.
 10. No command removes a lost mark without naming its sheet and trial.
-11. An old book still opens with its sheets unchanged, even if it has names that a design can't have
-now.
+11. An old book still opens with its sheets unchanged, even if it has names that a design can't have now.
 
 Rules 4 and 7 assume that a spoiled sheet is replaced before the sheets after it are run. Otherwise the
 gap stays until its replacement is run.
@@ -56,9 +55,9 @@ gap stays until its replacement is run.
   that's for the researcher to see to.
 - `plan COUNT` counts the sheets that are in the run order already, including make-up sheets. With no
   count, it uses every waiting sheet and replaces every spoiled one, so repeating it adds nothing. If
-  there's nothing to finish, not even a make-up sheet in the run order, it plans one more block. It
-  never deals or copies a make-up sheet, or waits for trials that still need `makeup`, but says how many
-  do.
+  there's nothing to finish, not even a make-up sheet in the run order, it plans one more block.
+- `plan` never deals or copies a make-up sheet. It doesn't wait for trials that still need `makeup`, but
+  says how many do.
 - A *form* is one sheet's choice of trials, in any order, and a block has one sheet of each. After the
   make-up sheets, the run order takes the form that has been done least, and its earliest-dealt sheet.
   It stops at the first session that needs a sheet which hasn't been planned. A waiting sheet may still

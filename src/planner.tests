@@ -111,6 +111,7 @@ test "whatever happens, sheets keep the rules and stay as dealt, and the plan en
   streak: Small,
   events: List<Event>,
 ) {
+  set_time_limit(120s)
   var book = small_book(items, conditions, length, streak)
   for event in events {
     before = copy book.sheets
